@@ -1,0 +1,23 @@
+// What a tracker tells its user.
+
+// A run of periods, including both ends.
+pub data Periods { first: Int, last: Int }
+
+pub data Finding<K> {
+  key: K,
+
+  // The key appeared in at least this many of the window's periods.
+  guaranteed: Int,
+
+  // The key's first sampled period in the window. The count is exact from here on.
+  followed_since: Int,
+  last_seen: Int,
+}
+
+pub data Report<K> {
+  // The window. It's none until the tracker has been given a period.
+  periods: Periods?,
+
+  // The most persistent key is first.
+  findings: List<Finding<K>>,
+}
