@@ -70,20 +70,21 @@ pub fn Tracker.observe(edit self, key: read K, period: Int) fails Late {
   }
 }
 
-// Reports the `top` keys with the highest guaranteed counts.
+// Reports the `top` keys with the highest guaranteed counts. In a tie, the steadier key is first.
 pub fn Tracker.report(self, top: Size) -> Report<K> {
   periods = @periods else return Report { periods: none, findings: [] }
   var findings = @trails.filter_map((key, trail) => {
-    evidence = try trail.evidence(periods.first)
+    evidence = try trail.evidence(periods.first, periods.last)
     Finding<K> {
       key,
       guaranteed: evidence.periods,
       followed_since: evidence.followed_since,
       last_seen: evidence.last_seen,
+      longest_absence: evidence.longest_absence,
     }
   })
 
-  findings.sort_by(finding => -finding.guaranteed)
+  findings.sort_by(finding => (-finding.guaranteed, finding.longest_absence))
   findings.truncate(top)
   Report { periods, findings }
 }

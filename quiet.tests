@@ -50,3 +50,38 @@ test "any Int can be a period" {
   tracker.observe("backup", Int.max_value())
   expect counts(tracker) == [("backup", 1)]
 }
+
+fn longest_absence(tracker: Tracker<Text>) -> Int { tracker.report(1).findings[0].longest_absence }
+
+test "an absence expires with the sighting before it" {
+  var tracker = Tracker<Text>.new(hash_text, Settings { window: 10 })
+  for night in [1, 6, 7, 9, 10] { tracker.observe("backup", night) }
+  expect longest_absence(tracker) == 4
+  tracker.advance(11)
+  expect longest_absence(tracker) == 1
+}
+
+test "an absence that's still going on counts the periods that are over" {
+  var tracker = Tracker<Text>.new(hash_text, Settings { window: 10 })
+  tracker.observe("backup", 1)
+  tracker.advance(2)
+  expect longest_absence(tracker) == 0
+  tracker.advance(5)
+  expect longest_absence(tracker) == 3
+}
+
+test "of two keys with the same count, the steadier is first" {
+  var tracker = Tracker<Text>.new(hash_text, Settings { window: 30 })
+  for night in 0..12 {
+    if night < 4 { tracker.observe("bad release", night) }
+    if night % 3 == 2 { tracker.observe("backup", night) }
+  }
+
+  expect counts(tracker) == [("backup", 4), ("bad release", 4)]
+}
+
+test "a key can return after more periods than an Int can count" {
+  var tracker = Tracker<Text>.new(hash_text, Settings { window: 10 })
+  for period in [Int.min_value(), Int.max_value()] { tracker.observe("backup", period) }
+  expect counts(tracker) == [("backup", 1)] and longest_absence(tracker) == 0
+}

@@ -12,6 +12,10 @@ pub data Finding<K> {
   // The key's first sampled period in the window. The count is exact from here on.
   followed_since: Int,
   last_seen: Int,
+
+  // The most periods in a row without the key since it was followed, including those after it was
+  // last seen. The current period isn't over, so it's left out.
+  longest_absence: Int,
 }
 
 pub data Report<K> {

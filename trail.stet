@@ -9,16 +9,20 @@ pub data Sample {
   period: Int,
   priority: Priority,
   counted_before: Int,  // What the trail's count was before this period.
+
+  // The longest absence from here to the next sample, or else to the last sighting. It's a u64
+  // because two periods can be further apart than an Int can say.
+  longest_absence: u64 = 0,
 }
 
 pub type Trail {
   pub readonly samples: List<Sample>,  // Oldest first.
   pub readonly last_seen: Int,
   pub readonly counted: Int,
-}
+} where samples.size > 0
 
 // What's known of a key from its first sample in the window onward.
-pub data Evidence { followed_since: Int, last_seen: Int, periods: Int }
+pub data Evidence { followed_since: Int, last_seen: Int, periods: Int, longest_absence: Int }
 
 pub fn Trail.new(period: Int, priority: Priority) -> Trail {
   Trail { samples: [Sample { period, priority, counted_before: 0 }], last_seen: period, counted: 1 }
@@ -28,6 +32,8 @@ pub fn Trail.new(period: Int, priority: Priority) -> Trail {
 pub fn Trail.add(edit self, period: Int, sampled: Priority?) {
   require period > @last_seen
 
+  edit newest = @samples[@samples.size - 1]
+  newest.longest_absence = max(newest.longest_absence, periods_between(@last_seen, period))
   if sampled is some(priority) {
     @samples.push(Sample { period, priority, counted_before: @counted })
   }
@@ -37,11 +43,25 @@ pub fn Trail.add(edit self, period: Int, sampled: Priority?) {
 }
 
 // Returns none if every sample is from before the window.
-pub fn Trail.evidence(self, window_start: Int) -> Evidence? {
-  first = try @samples.first_where(sample => sample.period >= window_start)
+pub fn Trail.evidence(self, window_start: Int, now: Int) -> Evidence? {
+  live = @samples[(try @samples.find_where(sample => sample.period >= window_start))..]
+  first = live[0]
+
+  // The current period isn't over, so it doesn't lengthen the absence that's still going on.
+  var longest_absence = periods_between(@last_seen, now)
+  for sample in live {
+    longest_absence = max(longest_absence, sample.longest_absence)
+  }
+
   Evidence {
     followed_since: first.period,
     last_seen: @last_seen,
     periods: @counted - first.counted_before,
+    longest_absence: Int(longest_absence),
   }
+}
+
+// Leaves out both ends.
+fn periods_between(earlier: Int, later: Int) -> u64 {
+  if later > earlier { u64(i128(later) - i128(earlier) - 1) } else { 0 }
 }

@@ -32,6 +32,16 @@ fn Model.appearances(self, key: Int) -> List<Int> {
   periods
 }
 
+fn Model.longest_absence(self, key: Int, since: Int) -> Int {
+  var longest = 0, run = 0
+  for period in since..@now {
+    run = if @seen.has((key, period)) { 0 } else { run + 1 }
+    longest = max(longest, run)
+  }
+
+  longest
+}
+
 fn Model.finding(self, key: Int) -> Finding<Int>? {
   appearances = @appearances(key)
   followed = appearances[(try appearances.find_where(period => @is_sampled(key, period)))..]
@@ -40,6 +50,7 @@ fn Model.finding(self, key: Int) -> Finding<Int>? {
     guaranteed: followed.size,
     followed_since: followed[0],
     last_seen: followed[followed.size - 1],
+    longest_absence: @longest_absence(key, followed[0]),
   }
 }
 
@@ -68,7 +79,7 @@ fn expect_agreement(tracker: Tracker<Int>, model: Model) {
   expect report.findings.sorted_by(finding => finding.key)
     == [0, 1, 2, 3, 4, 5].filter_map(key => model.finding(key))
 
-  expect report.findings.map(finding => -finding.guaranteed).is_sorted()
+  expect report.findings.map(finding => (-finding.guaranteed, finding.longest_absence)).is_sorted()
   expect tracker.report(2).findings == report.findings.first_items(2)
 }
 
