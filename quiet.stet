@@ -6,14 +6,16 @@
 
 pub module
 
+import sorted
 import ./report
-import ./sampling { Threshold, priority_of, threshold_for }
+import ./sampling { Priority, Sampler, Threshold, priority_of }
 import ./trail { Trail }
 
 pub type Finding<K> = report.Finding<K>
 pub type Periods = report.Periods
 pub type Rate = sampling.Rate
 pub type Report<K> = report.Report<K>
+pub type Stretch = report.Stretch
 
 pub type Positive = Int where it >= 1
 
@@ -21,7 +23,10 @@ pub data Settings {
   // How many periods a report covers, including the current one.
   window: Positive,
 
-  // The share of key and period pairs to sample.
+  // The most samples to hold at once. Each is one key and period pair.
+  capacity: Positive = 100_000,
+
+  // The share of key and period pairs to sample, while there's room.
   rate: Rate = 1.0,
 }
 
@@ -37,42 +42,94 @@ Late is Shown {
 pub type Tracker<K: Key + Copy + Owned> {
   settings: Settings,
   hash: fn(K) -> u64,
-  threshold: Threshold,
+  sampler: Sampler,
   periods: Periods?,
   trails: Map<K, Trail>,
+
+  // This includes expired samples, which are only dropped when their room is needed.
+  pub readonly sample_count: Int,
 }
 
 // The hash only has to tell keys apart. The tracker mixes it, and adds the period.
 pub fn Tracker.new(take hash: fn(K) -> u64, settings: Settings) -> Tracker<K> {
-  Tracker { settings, hash, threshold: threshold_for(settings.rate), periods: none, trails: Map() }
+  Tracker {
+    settings,
+    hash,
+    sampler: Sampler.new(settings.rate),
+    periods: none,
+    trails: Map(),
+    sample_count: 0,
+  }
 }
 
 // Makes this the current period, so that evidence expires even while no keys arrive.
-pub fn Tracker.advance(edit self, period: Int) fails Late {
-  periods = @periods else Periods { first: period, last: period }
+pub fn Tracker.advance(edit self, period: Int) fails Late { @periods = @window_at(period) }
+
+fn Tracker.window_at(self, period: Int) -> Periods fails Late {
+  periods = @periods else return Periods { first: period, last: period }
   if period < periods.last { fail Late { period, current: periods.last } }
 
   // A window that would reach back past the smallest Int covers every period so far.
   earliest = period.saturating_sub(@settings.window - 1)
-  @periods = Periods { first: max(periods.first, earliest), last: period }
+  Periods { first: max(periods.first, earliest), last: period }
 }
 
 // Records that the key appeared in this period, which becomes the current one.
 pub fn Tracker.observe(edit self, key: read K, period: Int) fails Late {
-  @advance(period)
+  window = @window_at(period)
+  @periods = window
+  threshold = @sampler.current_threshold(period)
   if edit @trails.get(key) is some(trail) {
     if trail.last_seen == period { return }
     priority = priority_of(@hash(key), period)
-    trail.add(period, if priority < @threshold { priority } else { none })
+    trail.add(period, if priority < threshold { priority } else { none })
+    if priority >= threshold { return }
   } else {
+    // A repeat is turned away here too, since the threshold never rises within a period.
     priority = priority_of(@hash(key), period)
-    if priority < @threshold { @trails[key] = Trail.new(period, priority) }
+    if priority >= threshold { return }
+    @trails[key] = Trail.new(period, priority)
   }
+
+  @sample_count += 1
+  if @sample_count > @settings.capacity { @make_room(window) }
+}
+
+// Drops the expired samples, and lowers the rate if that's not enough. It visits every sample, so
+// it frees a quarter of the capacity, which keeps the average cost of a sighting constant.
+fn Tracker.make_room(edit self, window: Periods) {
+  target = @settings.capacity - @settings.capacity / 4
+  var priorities = live_priorities(@trails, window.first), threshold = @sampler.requested
+  if priorities.size > target {
+    sorted.select_nth(edit priorities, target, (a, b) => a < b)
+    threshold = priorities[target]
+    @sampler.lower(window, threshold)
+  }
+
+  @trails.retain((_, trail) => trail.survives(window.first, threshold))
+  @sample_count = 0
+  for _, edit trail in @trails {
+    trail.thin(window.first, threshold)
+    @sample_count += trail.samples.size
+  }
+}
+
+fn live_priorities<K: Key>(trails: Map<K, Trail>, window_start: Int) -> List<Priority> {
+  var priorities = List<Priority>()
+  for _, trail in trails {
+    for sample in trail.samples {
+      if sample.period >= window_start { priorities.push(sample.priority) }
+    }
+  }
+
+  priorities
 }
 
 // Reports the `top` keys with the highest guaranteed counts. In a tie, the steadier key is first.
 pub fn Tracker.report(self, top: Size) -> Report<K> {
-  periods = @periods else return Report { periods: none, findings: [] }
+  periods = @periods
+    else return Report { periods: none, findings: [], is_rate_lowered: false, stretches: [] }
+
   var findings = @trails.filter_map((key, trail) => {
     evidence = try trail.evidence(periods.first, periods.last)
     Finding<K> {
@@ -86,5 +143,10 @@ pub fn Tracker.report(self, top: Size) -> Report<K> {
 
   findings.sort_by(finding => (-finding.guaranteed, finding.longest_absence))
   findings.truncate(top)
-  Report { periods, findings }
+  Report {
+    periods,
+    findings,
+    is_rate_lowered: @sampler.is_lowered(periods),
+    stretches: @sampler.stretches(periods),
+  }
 }

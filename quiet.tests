@@ -85,3 +85,50 @@ test "a key can return after more periods than an Int can count" {
   for period in [Int.min_value(), Int.max_value()] { tracker.observe("backup", period) }
   expect counts(tracker) == [("backup", 1)] and longest_absence(tracker) == 0
 }
+
+fn flood(edit tracker: Tracker<Text>, period: Int, keys: Int) {
+  for n in 0..keys { tracker.observe("request {n} of {period}", period) }
+}
+
+fn held_samples(tracker: Tracker<Text>) -> Int {
+  tracker.trails.values().sum(trail => trail.samples.size)
+}
+
+test "a flood lowers the rate, which recovers in the next period" {
+  var tracker = Tracker<Text>.new(hash_text, Settings { window: 3, capacity: 100 })
+  flood(edit tracker, 1, 100)
+  expect not tracker.report(0).is_rate_lowered
+  flood(edit tracker, 1, 2000)
+  expect 75 <= held_samples(tracker) <= 100 and held_samples(tracker) == tracker.sample_count
+  tracker.advance(3)
+  [flooded, later] = tracker.report(0).stretches else panic("there should be two stretches")
+  expect flooded.periods == Periods { first: 1, last: 1 } and 0.03 < flooded.rate < 0.06
+  expect later == Stretch { periods: Periods { first: 2, last: 3 }, rate: 1.0 }
+  expect tracker.report(0).is_rate_lowered
+  tracker.advance(4)
+  expect not tracker.report(0).is_rate_lowered
+}
+
+test "expired samples make room without lowering the rate" {
+  var tracker = Tracker<Text>.new(hash_text, Settings { window: 3, capacity: 100 })
+  for period in 0..50 {
+    flood(edit tracker, period, 25)
+    expect not tracker.report(0).is_rate_lowered and held_samples(tracker) <= 100
+  }
+
+  expect counts(tracker).size == 75
+}
+
+fn same_hash(_key: Str) -> u64 { 7 }
+
+test "the capacity holds even if every key has the same hash" {
+  var tracker = Tracker<Text>.new(same_hash, Settings { window: 3, capacity: 10 })
+  flood(edit tracker, 1, 100)
+  expect held_samples(tracker) <= 10 and tracker.report(0).is_rate_lowered
+}
+
+test "the rate can be lowered in the last period of all" {
+  var tracker = Tracker<Text>.new(hash_text, Settings { window: 3, capacity: 10 })
+  flood(edit tracker, Int.max_value(), 100)
+  expect tracker.report(0).stretches.size == 1
+}

@@ -3,6 +3,9 @@
 // A run of periods, including both ends.
 pub data Periods { first: Int, last: Int }
 
+// Periods whose key and period pairs were all sampled at one rate, from 0 to 1.
+pub data Stretch { periods: Periods, rate: F64 }
+
 pub data Finding<K> {
   key: K,
 
@@ -24,4 +27,10 @@ pub data Report<K> {
 
   // The most persistent key is first.
   findings: List<Finding<K>>,
+
+  // Whether memory forced any of the window to be sampled at less than the requested rate.
+  is_rate_lowered: Bool,
+
+  // The window's sampling rates. The oldest stretch is first, and the rates rise from there.
+  stretches: List<Stretch>,
 }

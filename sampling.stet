@@ -1,6 +1,7 @@
 // Decides which key and period pairs are sampled. Each pair has a priority that looks random but
 // depends only on the pair, and is sampled if that's below a threshold.
 import splitmix
+import ./report { Periods, Stretch }
 
 // Priorities have 53 bits, so that a threshold converts to a float exactly.
 const priority_count = 1 << 53
@@ -17,6 +18,58 @@ pub fn priority_of(key_hash: u64, period: Int) -> Priority {
   Int(splitmix.mix(splitmix.mix(key_hash) +% u64.wrap(period) *% splitmix.increment) >> 11)
 }
 
-pub fn threshold_for(rate: Rate) -> Threshold {
+fn threshold_for(rate: Rate) -> Threshold {
   (rate * F64(priority_count)).ceil().to_int(0, priority_count) else panic("a rate is at most 1")
+}
+
+fn rate_of(threshold: Threshold) -> F64 { F64(threshold) / F64(priority_count) }
+
+// In this period, the samples with this priority or a higher one were dropped, whatever their age.
+data Cut { period: Int, threshold: Threshold }
+
+// Knows each period's threshold. A period starts with the one that the user asked for, so the rate
+// recovers as soon as there's room, and every cut made in or after that period lowers it.
+pub type Sampler {
+  pub readonly requested: Threshold,
+
+  // Both the periods and the thresholds rise, since a cut replaces the earlier ones that it
+  // undercuts.
+  cuts: List<Cut> = [],
+}
+
+pub fn Sampler.new(rate: Rate) -> Sampler { Sampler { requested: threshold_for(rate) } }
+
+pub fn Sampler.current_threshold(self, now: Int) -> Threshold {
+  if @cuts.last() is some(cut) and cut.period == now { cut.threshold } else { @requested }
+}
+
+// Lowers the threshold of every period in the window that had a higher one.
+pub fn Sampler.lower(edit self, window: Periods, threshold: Threshold) {
+  require threshold < @current_threshold(window.last)
+
+  @cuts.retain(cut => cut.period >= window.first and cut.threshold < threshold)
+  @cuts.push(Cut { period: window.last, threshold })
+}
+
+pub fn Sampler.is_lowered(self, window: Periods) -> Bool {
+  @cuts.any(cut => cut.period >= window.first)
+}
+
+// Divides the window by the rate at which it was sampled.
+pub fn Sampler.stretches(self, window: Periods) -> List<Stretch> {
+  var stretches = List<Stretch>(), first = window.first
+  for cut in @cuts {
+    if cut.period < first { continue }
+    periods = Periods { first, last: cut.period }
+    stretches.push(Stretch { periods, rate: rate_of(cut.threshold) })
+    if cut.period == window.last { return stretches }
+    first = cut.period + 1
+  }
+
+  stretches.push(Stretch {
+    periods: Periods { first, last: window.last },
+    rate: rate_of(@requested),
+  })
+
+  stretches
 }

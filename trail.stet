@@ -3,7 +3,7 @@
 // A trail doesn't list the periods in which its key appeared. It counts them, and notes the count
 // at each one that was sampled. Counting can start again from any sample, so old evidence expires
 // with no need to know which periods it came from.
-import ./sampling { Priority }
+import ./sampling { Priority, Threshold }
 
 pub data Sample {
   period: Int,
@@ -13,6 +13,10 @@ pub data Sample {
   // The longest absence from here to the next sample, or else to the last sighting. It's a u64
   // because two periods can be further apart than an Int can say.
   longest_absence: u64 = 0,
+}
+
+pub fn Sample.survives(self, window_start: Int, threshold: Threshold) -> Bool {
+  @period >= window_start and @priority < threshold
 }
 
 pub type Trail {
@@ -40,6 +44,29 @@ pub fn Trail.add(edit self, period: Int, sampled: Priority?) {
 
   @last_seen = period
   @counted += 1
+}
+
+pub fn Trail.survives(self, window_start: Int, threshold: Threshold) -> Bool {
+  @samples.any(sample => sample.survives(window_start, threshold))
+}
+
+// Drops the samples that don't survive. Nothing is lost from the first one that does onward.
+pub fn Trail.thin(edit self, window_start: Int, threshold: Threshold) {
+  require @survives(window_start, threshold)
+
+  if @samples.all(sample => sample.survives(window_start, threshold)) { return }
+
+  // This is a new list so that a key doesn't keep the memory of samples that it no longer has.
+  var kept = List<Sample>()
+  for sample in @samples {
+    if sample.survives(window_start, threshold) {
+      kept.push(sample)
+    } else if edit kept.last() is some(previous) {
+      previous.longest_absence = max(previous.longest_absence, sample.longest_absence)
+    }
+  }
+
+  @samples = kept
 }
 
 // Returns none if every sample is from before the window.

@@ -1,25 +1,42 @@
 // Compares the tracker with a model that keeps every sighting.
-import quiet { Finding, Periods, Settings, Tracker }
+import quiet { Finding, Periods, Report, Settings, Tracker }
+import random
 import splitmix
 
 // There are few keys and short waits, so that keys repeat and windows overlap.
 type Name = Int where 0 <= it < 6
 type Wait = Int where 1 <= it <= 4
 type Window = Int where 1 <= it <= 12
+type Capacity = Int where 1 <= it <= 24
 type Quarters = Int where 1 <= it <= 4
 type Step = see(Name) | wait_then_see(Wait, Name) | wait(Wait)
 
 fn hash_number(key: Int, seed: u64) -> u64 { u64.wrap(key) ^ seed }
 
-type Model { settings: Settings, seed: u64, now: Int = 0, seen: Set<(Int, Int)> = Set() }
+type Model {
+  settings: Settings,
+  seed: u64,
+  now: Int = 0,
+  seen: Set<(Int, Int)> = Set(),
+
+  // The latest period in which the requested samples took over three quarters of the capacity.
+  last_crowded: Int = -1,
+}
 
 fn Model.periods(self) -> Periods {
   Periods { first: max(0, @now - @settings.window + 1), last: @now }
 }
 
-fn Model.is_sampled(self, key: Int, period: Int) -> Bool {
+// The model takes the rates from the report, and so checks that they're the ones that were used.
+fn reported_rate(report: Report<Int>, period: Int) -> F64 {
+  stretches = report.stretches.filter(each => each.periods.first <= period <= each.periods.last)
+  expect stretches.size == 1
+  stretches[0].rate
+}
+
+fn Model.is_sampled(self, key: Int, period: Int, rate: F64) -> Bool {
   bits = splitmix.mix(splitmix.mix(hash_number(key, @seed)) +% u64(period) *% splitmix.increment)
-  F64(bits >> 11) / F64(1 << 53) < @settings.rate
+  F64(bits >> 11) / F64(1 << 53) < rate
 }
 
 // The periods of the window in which the key appeared.
@@ -42,9 +59,11 @@ fn Model.longest_absence(self, key: Int, since: Int) -> Int {
   longest
 }
 
-fn Model.finding(self, key: Int) -> Finding<Int>? {
+fn Model.finding(self, key: Int, report: Report<Int>) -> Finding<Int>? {
   appearances = @appearances(key)
-  followed = appearances[(try appearances.find_where(period => @is_sampled(key, period)))..]
+  first =
+    try appearances.find_where(period => @is_sampled(key, period, reported_rate(report, period)))
+  followed = appearances[first..]
   Finding {
     key,
     guaranteed: followed.size,
@@ -71,16 +90,31 @@ fn take_step(edit tracker: Tracker<Int>, edit model: Model, step: Step) {
 fn see(edit tracker: Tracker<Int>, edit model: Model, key: Int) {
   tracker.observe(key, model.now)
   model.seen.add((key, model.now))
+  wanted = model.seen.count(((name, period)) => {
+    period >= model.periods().first and model.is_sampled(name, period, model.settings.rate)
+  })
+
+  if 4 * wanted > 3 * model.settings.capacity { model.last_crowded = model.now }
 }
 
 fn expect_agreement(tracker: Tracker<Int>, model: Model) {
   report = tracker.report(100)
   expect report.periods == model.periods()
   expect report.findings.sorted_by(finding => finding.key)
-    == [0, 1, 2, 3, 4, 5].filter_map(key => model.finding(key))
+    == [0, 1, 2, 3, 4, 5].filter_map(key => model.finding(key, report))
 
   expect report.findings.map(finding => (-finding.guaranteed, finding.longest_absence)).is_sorted()
   expect tracker.report(2).findings == report.findings.first_items(2)
+}
+
+fn expect_honest_rates(report: Report<Int>, model: Model) {
+  rates = report.stretches.map(stretch => stretch.rate)
+  expect rates.is_sorted() and rates.all(rate => rate <= model.settings.rate)
+  expect report.stretches.sum(each => each.periods.last - each.periods.first + 1)
+    == model.now - model.periods().first + 1
+
+  expect report.is_rate_lowered == rates.any(rate => rate < model.settings.rate)
+  if report.is_rate_lowered { expect model.last_crowded >= model.periods().first }
 }
 
 // Repeats every sighting of the current period.
@@ -92,13 +126,34 @@ fn expect_repeats_change_nothing(edit tracker: Tracker<Int>, model: Model) {
   }
 }
 
-test "it agrees with the model" (window: Window, rate: Quarters, seed: u64, steps: List<Step>) {
-  settings = Settings { window, rate: F64(rate) / 4.0 }
+fn compare(settings: Settings, seed: u64, steps: [Step]) {
   var tracker = Tracker<Int>.new(hash_number(_, seed), settings), model = Model { settings, seed }
   tracker.advance(0)
   for step in steps {
     take_step(edit tracker, edit model, step)
+    expect tracker.sample_count <= settings.capacity
     expect_agreement(tracker, model)
+    expect_honest_rates(tracker.report(0), model)
     expect_repeats_change_nothing(edit tracker, model)
   }
+}
+
+data Setup { window: Window, capacity: Capacity, rate: Quarters, seed: u64 }
+
+test "it agrees with the model" (setup: Setup, steps: List<Step>) {
+  Setup { window, capacity, rate, seed } = setup
+  compare(Settings { window, capacity, rate: F64(rate) / 4.0 }, seed, steps)
+}
+
+// Generated lists are short, and seldom fill the tracker several times over.
+test "it agrees with the model through long runs of busy and idle periods" {
+  seed = u64(each(0..4))
+  var rng = random.new(seed), steps = List<Step>()
+  for at in 0..300 {
+    key = rng.below(6)
+    is_waiting = rng.below(if at / 50 % 2 == 0 { 8 } else { 2 }) == 0
+    steps.push(if is_waiting { :wait_then_see(1 + rng.below(2), key) } else { :see(key) })
+  }
+
+  compare(Settings { window: each(3, 12), capacity: each(1, 8, 20) }, seed, steps)
 }
