@@ -3,6 +3,8 @@
 // A run of periods, including both ends.
 pub data Periods { first: Int, last: Int }
 
+pub fn Periods.count(self) -> Int { @last - @first + 1 }
+
 // Periods whose key and period pairs were all sampled at one rate, from 0 to 1.
 pub data Stretch { periods: Periods, rate: F64 }
 
@@ -33,4 +35,22 @@ pub data Report<K> {
 
   // The window's sampling rates. The oldest stretch is first, and the rates rise from there.
   stretches: List<Stretch>,
+}
+
+// The chance, from 0 to 1, that a key which appeared in this many of the window's periods is being
+// followed. It supposes the worst, that those were the periods with the lowest rates. Asking about
+// more periods than the window has gives the chance for a key that appeared in all of them.
+pub fn Report.chance_of_detection(self, appearances: Int) -> F64 {
+  require appearances >= 0
+
+  // This is a logarithm so that a tiny rate isn't lost by rounding 1 - rate.
+  var log_of_miss = 0.0, left = appearances
+  for stretch in @stretches {
+    if left == 0 { break }
+    tries = min(left, stretch.periods.count())
+    log_of_miss += F64(tries) * (-stretch.rate).log1p()
+    left -= tries
+  }
+
+  0.0 - log_of_miss.expm1()
 }
