@@ -7,6 +7,7 @@
 pub module
 
 import sorted
+import ./estimate
 import ./report
 import ./sampling { Priority, Sampler, Threshold, priority_of }
 import ./trail { Trail }
@@ -132,9 +133,11 @@ pub fn Tracker.report(self, top: Size) -> Report<K> {
 
   var findings = @trails.filter_map((key, trail) => {
     evidence = try trail.evidence(periods.first, periods.last)
+    rate = @sampler.rate_before(evidence.followed_since)
     Finding<K> {
       key,
       guaranteed: evidence.periods,
+      estimated_missed: estimate.missed_periods(evidence, periods, rate),
       followed_since: evidence.followed_since,
       last_seen: evidence.last_seen,
       longest_absence: evidence.longest_absence,

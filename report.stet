@@ -14,6 +14,9 @@ pub data Finding<K> {
   // The key appeared in at least this many of the window's periods.
   guaranteed: Int,
 
+  // About how many more periods it appeared in, between the window's start and followed_since.
+  estimated_missed: F64,
+
   // The key's first sampled period in the window. The count is exact from here on.
   followed_since: Int,
   last_seen: Int,
@@ -22,6 +25,9 @@ pub data Finding<K> {
   // last seen. The current period isn't over, so it's left out.
   longest_absence: Int,
 }
+
+// About how many of the window's periods the key appeared in.
+pub fn Finding.estimated_total(self) -> F64 { F64(@guaranteed) + @estimated_missed }
 
 pub data Report<K> {
   // The window. It's none until the tracker has been given a period.

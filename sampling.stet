@@ -43,6 +43,12 @@ pub fn Sampler.current_threshold(self, now: Int) -> Threshold {
   if @cuts.last() is some(cut) and cut.period == now { cut.threshold } else { @requested }
 }
 
+// The rate in the period before this one.
+pub fn Sampler.rate_before(self, period: Int) -> F64 {
+  cut = @cuts.get(@cuts.partition_point(each => each.period < period.saturating_sub(1)))
+  rate_of(cut?.threshold else @requested)
+}
+
 // Lowers the threshold of every period in the window that had a higher one.
 pub fn Sampler.lower(edit self, window: Periods, threshold: Threshold) {
   require threshold < @current_threshold(window.last)

@@ -59,6 +59,14 @@ fn Model.longest_absence(self, key: Int, since: Int) -> Int {
   longest
 }
 
+fn Model.estimate(self, followed: [Int], report: Report<Int>) -> F64 {
+  since = followed[0]
+  if since == @periods().first { return 0.0 }
+  rate = reported_rate(report, since - 1)
+  pace = F64(followed.size - 1) / F64(@now - since + 1)
+  min(pace * F64(since - @periods().first), (1.0 - rate) / rate)
+}
+
 fn Model.finding(self, key: Int, report: Report<Int>) -> Finding<Int>? {
   appearances = @appearances(key)
   first =
@@ -67,6 +75,7 @@ fn Model.finding(self, key: Int, report: Report<Int>) -> Finding<Int>? {
   Finding {
     key,
     guaranteed: followed.size,
+    estimated_missed: @estimate(followed, report),
     followed_since: followed[0],
     last_seen: followed[followed.size - 1],
     longest_absence: @longest_absence(key, followed[0]),
@@ -104,6 +113,10 @@ fn expect_agreement(tracker: Tracker<Int>, model: Model) {
     == [0, 1, 2, 3, 4, 5].filter_map(key => model.finding(key, report))
 
   expect report.findings.map(finding => (-finding.guaranteed, finding.longest_absence)).is_sorted()
+  expect report.findings.all(finding => {
+    F64(finding.guaranteed) <= finding.estimated_total() <= F64(model.periods().count())
+  })
+
   expect tracker.report(2).findings == report.findings.first_items(2)
 }
 
