@@ -49,10 +49,18 @@ pub type Tracker<K: Key + Copy + Owned> {
 
   // This includes expired samples, which are only dropped when their room is needed.
   pub readonly sample_count: Int,
+
+  // Every key and period pair that was ever observed, once each. Only the proofs have this.
+  seen: ProofOnly<List<Sighting<K>>> = proof_only([]),
 }
+  claim every sighting in @seen { @periods is some(window) and sighting.period <= window.last }
+  claim every sighting in @seen { @seen.count(each => each == sighting) == 1 }
+  claim every key, trail in @trails { is_exact(trail, key, @seen) }
 
 // The hash only has to tell keys apart. The tracker mixes it, and adds the period.
 pub fn Tracker.new(take hash: fn(K) -> u64, settings: Settings) -> Tracker<K> {
+  claim result.seen.size == 0
+
   Tracker {
     settings,
     hash,
@@ -64,7 +72,11 @@ pub fn Tracker.new(take hash: fn(K) -> u64, settings: Settings) -> Tracker<K> {
 }
 
 // Makes this the current period, so that evidence expires even while no keys arrive.
-pub fn Tracker.advance(edit self, period: Int) fails Late { @periods = @window_at(period) }
+pub fn Tracker.advance(edit self, period: Int) fails Late {
+  claim identical(@seen, old @seen)
+
+  @periods = @window_at(period)
+}
 
 fn Tracker.window_at(self, period: Int) -> Periods fails Late {
   periods = @periods else return Periods { first: period, last: period }
@@ -77,8 +89,16 @@ fn Tracker.window_at(self, period: Int) -> Periods fails Late {
 
 // Records that the key appeared in this period, which becomes the current one.
 pub fn Tracker.observe(edit self, key: read K, period: Int) fails Late {
+  claim fails == (old @periods is some(window) and period < window.last)
+  claim if fails {
+    identical(self, old self)
+  } else {
+    identical(@seen, with_sighting(old @seen, key, period))
+  }
+
   window = @window_at(period)
   @periods = window
+  @seen = proof_only(with_sighting(@seen, key, period))
   threshold = @sampler.current_threshold(period)
   if edit @trails.get(key) is some(trail) {
     if trail.last_seen == period { return }
@@ -99,6 +119,8 @@ pub fn Tracker.observe(edit self, key: read K, period: Int) fails Late {
 // Drops the expired samples, and lowers the rate if that's not enough. It visits every sample, so
 // it frees a quarter of the capacity, which keeps the average cost of a sighting constant.
 fn Tracker.make_room(edit self, window: Periods) {
+  claim identical(@seen, old @seen)
+
   target = @settings.capacity - @settings.capacity / 4
   var priorities = live_priorities(@trails, window.first), threshold = @sampler.requested
   if priorities.size > target {
@@ -128,6 +150,13 @@ fn live_priorities<K: Key>(trails: Map<K, Trail>, window_start: Int) -> List<Pri
 
 // Reports the `top` keys with the highest guaranteed counts. In a tie, the steadier key is first.
 pub fn Tracker.report(self, top: Size) -> Report<K> {
+  // The guaranteed count is never above the truth, and misses nothing since the key was followed.
+  claim every finding in result.findings {
+    result.periods is some(window)
+      and finding.guaranteed <= appearances(@seen, finding.key, window.first)
+      and finding.guaranteed == appearances(@seen, finding.key, finding.followed_since)
+  }
+
   periods = @periods
     else return Report { periods: none, findings: [], is_rate_lowered: false, stretches: [] }
 
@@ -152,4 +181,30 @@ pub fn Tracker.report(self, top: Size) -> Report<K> {
     is_rate_lowered: @sampler.is_lowered(periods),
     stretches: @sampler.stretches(periods),
   }
+}
+
+// The claims above are written in terms of these definitions, which are never compiled.
+
+data Sighting<K> { key: K, period: Int }
+
+spec fn with_sighting<K: Key + Copy>(seen: [Sighting<K>], key: K, period: Int) -> [Sighting<K>] {
+  sighting = Sighting { key, period }
+  if seen.has(sighting) { seen } else { seen + [sighting] }
+}
+
+// The true number of periods in which the key has appeared, from this one onward.
+spec fn appearances<K: Key + Copy>(seen: [Sighting<K>], key: K, since: Int) -> Int {
+  seen.count(sighting => sighting.key == key and sighting.period >= since)
+}
+
+// The trail knows when its key last appeared, and its count is right from each of its samples.
+spec fn is_exact<K: Key + Copy>(trail: Trail, key: K, seen: [Sighting<K>]) -> Bool {
+  seen.has(Sighting { key, period: trail.last_seen })
+    and (every sighting in seen {
+      if sighting.key == key { sighting.period <= trail.last_seen }
+    })
+    and every sample in trail.samples {
+      sample.period <= trail.last_seen
+        and trail.counted - sample.counted_before == appearances(seen, key, sample.period)
+    }
 }

@@ -54,11 +54,16 @@ pub fn Trail.survives(self, window_start: Int, threshold: Threshold) -> Bool {
 pub fn Trail.thin(edit self, window_start: Int, threshold: Threshold) {
   require @survives(window_start, threshold)
 
+  claim @last_seen == old @last_seen and @counted == old @counted
+  claim every sample in @samples { (old @samples).any(earlier => is_same_mark(earlier, sample)) }
+
   if @samples.all(sample => sample.survives(window_start, threshold)) { return }
 
   // This is a new list so that a key doesn't keep the memory of samples that it no longer has.
   var kept = List<Sample>()
   for sample in @samples {
+    invariant every each in kept { @samples.any(earlier => is_same_mark(earlier, each)) }
+
     if sample.survives(window_start, threshold) {
       kept.push(sample)
     } else if edit kept.last() is some(previous) {
@@ -91,4 +96,8 @@ pub fn Trail.evidence(self, window_start: Int, now: Int) -> Evidence? {
 // Leaves out both ends.
 fn periods_between(earlier: Int, later: Int) -> u64 {
   if later > earlier { u64(i128(later) - i128(earlier) - 1) } else { 0 }
+}
+
+pub spec fn is_same_mark(a: Sample, b: Sample) -> Bool {
+  a.period == b.period and a.counted_before == b.counted_before
 }
