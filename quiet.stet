@@ -56,10 +56,14 @@ pub type Tracker<K: Key + Copy + Owned> {
   claim every sighting in @seen { @periods is some(window) and sighting.period <= window.last }
   claim every sighting in @seen { @seen.count(each => each == sighting) == 1 }
   claim every key, trail in @trails { is_exact(trail, key, @seen) }
+  claim if @periods is some(window) { 1 <= window.last - window.first + 1 <= @settings.window }
+  claim every pub method {
+    if (old self).knows_repeats() { @knows_repeats() }
+  }
 
 // The hash only has to tell keys apart. The tracker mixes it, and adds the period.
 pub fn Tracker.new(take hash: fn(K) -> u64, settings: Settings) -> Tracker<K> {
-  claim result.seen.size == 0
+  claim result.seen.size == 0 and result.knows_repeats()
 
   Tracker {
     settings,
@@ -96,6 +100,11 @@ pub fn Tracker.observe(edit self, key: read K, period: Int) fails Late {
     identical(@seen, with_sighting(old @seen, key, period))
   }
 
+  // A repeat changes nothing at all, whatever has happened since the first sighting.
+  claim if (old self).knows_repeats() and (old @seen).has(Sighting { key, period }) {
+    identical(self, old self)
+  }
+
   window = @window_at(period)
   @periods = window
   @seen = proof_only(with_sighting(@seen, key, period))
@@ -119,6 +128,9 @@ pub fn Tracker.observe(edit self, key: read K, period: Int) fails Late {
 // Drops the expired samples, and lowers the rate if that's not enough. It visits every sample, so
 // it frees a quarter of the capacity, which keeps the average cost of a sighting constant.
 fn Tracker.make_room(edit self, window: Periods) {
+  proved require @periods == window
+
+  claim if (old self).knows_repeats() { @knows_repeats() }
   claim identical(@seen, old @seen)
 
   target = @settings.capacity - @settings.capacity / 4
@@ -129,12 +141,28 @@ fn Tracker.make_room(edit self, window: Periods) {
     @sampler.lower(window, threshold)
   }
 
-  @trails.retain((_, trail) => trail.survives(window.first, threshold))
-  @sample_count = 0
-  for _, edit trail in @trails {
-    trail.thin(window.first, threshold)
-    @sample_count += trail.samples.size
+  @sample_count = thin_trails(edit @trails, window.first, threshold)
+}
+
+// Drops the samples that don't survive, and the keys that are left with none. Returns how many
+// samples remain.
+fn thin_trails<K: Key>(edit trails: Map<K, Trail>, window_start: Int, threshold: Threshold) -> Int {
+  claim every key, trail in trails {
+    (old trails).get(key) is some(before) and trail.is_thinned_from(before, window_start, threshold)
   }
+
+  claim every key, before in old trails {
+    if before.survives(window_start, threshold) { trails.has(key) }
+  }
+
+  trails.retain((_, trail) => trail.survives(window_start, threshold))
+  var sample_count = 0
+  for _, edit trail in trails {
+    trail.thin(window_start, threshold)
+    sample_count += trail.samples.size
+  }
+
+  sample_count
 }
 
 fn live_priorities<K: Key>(trails: Map<K, Trail>, window_start: Int) -> List<Priority> {
@@ -207,4 +235,16 @@ spec fn is_exact<K: Key + Copy>(trail: Trail, key: K, seen: [Sighting<K>]) -> Bo
       sample.period <= trail.last_seen
         and trail.counted - sample.counted_before == appearances(seen, key, sample.period)
     }
+}
+
+// Each sighting of the current period either has its sample, or would be turned away again.
+pub spec fn Tracker.knows_repeats(self) -> Bool {
+  window = @periods else return true
+  every sighting in @seen {
+    if sighting.period == window.last {
+      priority = priority_of(@hash(sighting.key), window.last)
+      priority >= @sampler.current_threshold(window.last)
+        or (@trails.get(sighting.key) is some(trail) and trail.holds(window.last, priority))
+    }
+  }
 }

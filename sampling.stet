@@ -36,6 +36,7 @@ pub type Sampler {
   // undercuts.
   cuts: List<Cut> = [],
 }
+  claim every cut in @cuts { cut.threshold < @requested }
 
 pub fn Sampler.new(rate: Rate) -> Sampler { Sampler { requested: threshold_for(rate) } }
 

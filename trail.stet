@@ -54,15 +54,17 @@ pub fn Trail.survives(self, window_start: Int, threshold: Threshold) -> Bool {
 pub fn Trail.thin(edit self, window_start: Int, threshold: Threshold) {
   require @survives(window_start, threshold)
 
-  claim @last_seen == old @last_seen and @counted == old @counted
-  claim every sample in @samples { (old @samples).any(earlier => is_same_mark(earlier, sample)) }
+  claim @is_thinned_from(old self, window_start, threshold)
 
   if @samples.all(sample => sample.survives(window_start, threshold)) { return }
 
   // This is a new list so that a key doesn't keep the memory of samples that it no longer has.
   var kept = List<Sample>()
-  for sample in @samples {
+  for at, sample in @samples {
     invariant every each in kept { @samples.any(earlier => is_same_mark(earlier, each)) }
+    invariant every earlier in @samples[..at] {
+      if earlier.survives(window_start, threshold) { kept.any(each => is_same_mark(earlier, each)) }
+    }
 
     if sample.survives(window_start, threshold) {
       kept.push(sample)
@@ -99,5 +101,24 @@ fn periods_between(earlier: Int, later: Int) -> u64 {
 }
 
 pub spec fn is_same_mark(a: Sample, b: Sample) -> Bool {
-  a.period == b.period and a.counted_before == b.counted_before
+  a.period == b.period and a.priority == b.priority and a.counted_before == b.counted_before
+}
+
+pub spec fn Trail.holds(self, period: Int, priority: Int) -> Bool {
+  @samples.any(sample => sample.period == period and sample.priority == priority)
+}
+
+// The count is the same, no sample is made up, and none that survives is lost.
+pub spec fn Trail.is_thinned_from(
+  self,
+  before: Trail,
+  window_start: Int,
+  threshold: Threshold,
+) -> Bool {
+  @last_seen == before.last_seen
+    and @counted == before.counted
+    and @samples.all(sample => before.samples.any(earlier => is_same_mark(earlier, sample)))
+    and every sample in before.samples {
+      if sample.survives(window_start, threshold) { @holds(sample.period, sample.priority) }
+    }
 }
