@@ -7,6 +7,8 @@ import ./trail { Evidence }
 // make one that appeared once look persistent, so a key gets no more than it would have had at its
 // own pace.
 pub fn missed_periods(evidence: Evidence, window: Periods, rate: F64) -> F64 {
+  proved require window.first <= evidence.followed_since <= window.last and evidence.periods >= 1
+
   followed = Periods { first: evidence.followed_since, last: window.last }
   unobserved = window.count() - followed.count()
 

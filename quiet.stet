@@ -6,10 +6,12 @@
 
 pub module
 
-import sorted
+// No stream of keys and periods can make the tracker panic.
+must only panic explicitly
+
 import ./estimate
 import ./report
-import ./sampling { Priority, Sampler, Threshold, priority_of }
+import ./sampling { Priority, Sampler, Threshold, priority_of, threshold_to_fit }
 import ./trail { Trail }
 
 pub type Finding<K> = report.Finding<K>
@@ -56,7 +58,18 @@ pub type Tracker<K: Key + Copy + Owned> {
   claim every sighting in @seen { @periods is some(window) and sighting.period <= window.last }
   claim every sighting in @seen { @seen.count(each => each == sighting) == 1 }
   claim every key, trail in @trails { is_exact(trail, key, @seen) }
-  claim if @periods is some(window) { 1 <= window.last - window.first + 1 <= @settings.window }
+  claim if @periods is some(window) { window.count() <= @settings.window }
+  claim every cut in @sampler.cuts { @periods is some(window) and cut.period <= window.last }
+  claim if @periods is some(window) {
+    every _, trail in @trails { trail.is_below(@sampler.current_threshold(window.last)) }
+  }
+
+  claim @sample_count == held_count(@trails)
+  claim every pub method {
+    identical(@settings, old @settings)
+      and if old @sample_count <= @settings.capacity { @sample_count <= @settings.capacity }
+  }
+
   claim every pub method {
     if (old self).knows_repeats() { @knows_repeats() }
   }
@@ -64,6 +77,7 @@ pub type Tracker<K: Key + Copy + Owned> {
 // The hash only has to tell keys apart. The tracker mixes it, and adds the period.
 pub fn Tracker.new(take hash: fn(K) -> u64, settings: Settings) -> Tracker<K> {
   claim result.seen.size == 0 and result.knows_repeats()
+  claim result.sample_count == 0 and identical(result.settings, settings)
 
   Tracker {
     settings,
@@ -131,13 +145,14 @@ fn Tracker.make_room(edit self, window: Periods) {
   proved require @periods == window
 
   claim if (old self).knows_repeats() { @knows_repeats() }
-  claim identical(@seen, old @seen)
+  claim identical(@seen, old @seen) and identical(@settings, old @settings)
+  claim @sample_count <= @settings.capacity
 
   target = @settings.capacity - @settings.capacity / 4
-  var priorities = live_priorities(@trails, window.first), threshold = @sampler.requested
+  priorities = live_priorities(@trails, window.first)
+  var threshold = @sampler.requested
   if priorities.size > target {
-    sorted.select_nth(edit priorities, target, (a, b) => a < b)
-    threshold = priorities[target]
+    threshold = threshold_to_fit(priorities, target, @sampler.current_threshold(window.last))
     @sampler.lower(window, threshold)
   }
 
@@ -146,7 +161,15 @@ fn Tracker.make_room(edit self, window: Periods) {
 
 // Drops the samples that don't survive, and the keys that are left with none. Returns how many
 // samples remain.
-fn thin_trails<K: Key>(edit trails: Map<K, Trail>, window_start: Int, threshold: Threshold) -> Int {
+fn thin_trails<K: Key + Copy>(
+  edit trails: Map<K, Trail>,
+  window_start: Int,
+  threshold: Threshold,
+) -> Int {
+  proved require held_count(trails) <= Int.max_value()
+
+  claim result == held_count(trails)
+  claim result == survivor_count(old trails, window_start, threshold)
   claim every key, trail in trails {
     (old trails).get(key) is some(before) and trail.is_thinned_from(before, window_start, threshold)
   }
@@ -156,8 +179,22 @@ fn thin_trails<K: Key>(edit trails: Map<K, Trail>, window_start: Int, threshold:
   }
 
   trails.retain((_, trail) => trail.survives(window_start, threshold))
+  spec before = trails
+  prove survivor_count(before, window_start, threshold)
+    == survivor_count(old trails, window_start, threshold)
+  prove survivor_count(old trails, window_start, threshold) <= held_count(old trails)
   var sample_count = 0
-  for _, edit trail in trails {
+  for at in 0..trails.size {
+    invariant trails.size == before.size and trails.keys() == before.keys()
+    invariant every i in at..trails.size { identical(trails.value_at(i), before.value_at(i)) }
+    invariant every i in 0..at {
+      trails.value_at(i).is_thinned_from(before.value_at(i), window_start, threshold)
+    }
+
+    invariant sample_count
+      == before.values()[..at].sum(trail => trail.survivor_count(window_start, threshold))
+
+    edit trail = trails.value_at(at)
     trail.thin(window_start, threshold)
     sample_count += trail.samples.size
   }
@@ -166,11 +203,25 @@ fn thin_trails<K: Key>(edit trails: Map<K, Trail>, window_start: Int, threshold:
 }
 
 fn live_priorities<K: Key>(trails: Map<K, Trail>, window_start: Int) -> List<Priority> {
-  var priorities = List<Priority>()
-  for _, trail in trails {
-    for sample in trail.samples {
-      if sample.period >= window_start { priorities.push(sample.priority) }
+  claim every threshold: Threshold {
+    result.count(priority => priority < threshold)
+      == survivor_count(trails, window_start, threshold)
+  }
+
+  claim every threshold: Threshold {
+    if trails.all((_, trail) => trail.is_below(threshold)) {
+      result.all(priority => priority < threshold)
     }
+  }
+
+  var priorities = List<Priority>()
+  for at in 0..trails.size {
+    invariant every threshold: Threshold {
+      priorities.count(priority => priority < threshold)
+        == trails.values()[..at].sum(trail => trail.survivor_count(window_start, threshold))
+    }
+
+    trails.value_at(at).push_live_priorities(window_start, edit priorities)
   }
 
   priorities
@@ -188,18 +239,19 @@ pub fn Tracker.report(self, top: Size) -> Report<K> {
   periods = @periods
     else return Report { periods: none, findings: [], is_rate_lowered: false, stretches: [] }
 
-  var findings = @trails.filter_map((key, trail) => {
-    evidence = try trail.evidence(periods.first, periods.last)
+  var findings = List<Finding<K>>()
+  for key, trail in @trails {
+    evidence = trail.evidence(periods) else continue
     rate = @sampler.rate_before(evidence.followed_since)
-    Finding<K> {
+    findings.push(Finding {
       key,
       guaranteed: evidence.periods,
       estimated_missed: estimate.missed_periods(evidence, periods, rate),
       followed_since: evidence.followed_since,
       last_seen: evidence.last_seen,
       longest_absence: evidence.longest_absence,
-    }
-  })
+    })
+  }
 
   findings.sort_by(finding => (-finding.guaranteed, finding.longest_absence))
   findings.truncate(top)
@@ -247,4 +299,16 @@ pub spec fn Tracker.knows_repeats(self) -> Bool {
         or (@trails.get(sighting.key) is some(trail) and trail.holds(window.last, priority))
     }
   }
+}
+
+spec fn held_count<K: Key>(trails: Map<K, Trail>) -> Int {
+  trails.values().sum(trail => trail.samples.size)
+}
+
+spec fn survivor_count<K: Key>(
+  trails: Map<K, Trail>,
+  window_start: Int,
+  threshold: Threshold,
+) -> Int {
+  trails.values().sum(trail => trail.survivor_count(window_start, threshold))
 }

@@ -2,6 +2,7 @@
 
 // A run of periods, including both ends.
 pub data Periods { first: Int, last: Int }
+  where 0 <= i128(last) - i128(first) < i128(Int.max_value())
 
 pub fn Periods.count(self) -> Int { @last - @first + 1 }
 

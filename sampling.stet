@@ -24,8 +24,47 @@ fn threshold_for(rate: Rate) -> Threshold {
 
 fn rate_of(threshold: Threshold) -> F64 { F64(threshold) / F64(priority_count) }
 
+// Returns the highest threshold under the limit that lets at most `room` of these priorities
+// through. Each pass halves the range and drops the priorities outside it, so it's about linear in
+// time.
+pub fn threshold_to_fit(
+  take priorities: List<Priority>,
+  room: Size,
+  limit: Threshold,
+) -> Threshold {
+  proved require priorities.size > room and priorities.all(priority => priority < limit)
+
+  claim result < limit and (old priorities).count(priority => priority < result) <= room
+
+  spec all = priorities
+  var low: Threshold = 0, high = limit, passed = 0
+  while high - low > 1 {
+    invariant low < high <= limit and 0 <= passed <= room
+    invariant priorities.all(priority => low <= priority < high)
+    invariant every bound in low..=high {
+      all.count(priority => priority < bound)
+        == passed + priorities.count(priority => priority < bound)
+    }
+
+    decreases high - low
+
+    middle = low + (high - low) / 2
+    below = priorities.count(priority => priority < middle)
+    if passed + below <= room {
+      priorities.retain(priority => priority >= middle)
+      passed += below
+      low = middle
+    } else {
+      priorities.retain(priority => priority < middle)
+      high = middle
+    }
+  }
+
+  low
+}
+
 // In this period, the samples with this priority or a higher one were dropped, whatever their age.
-data Cut { period: Int, threshold: Threshold }
+pub data Cut { period: Int, threshold: Threshold }
 
 // Knows each period's threshold. A period starts with the one that the user asked for, so the rate
 // recovers as soon as there's room, and every cut made in or after that period lowers it.
@@ -34,7 +73,7 @@ pub type Sampler {
 
   // Both the periods and the thresholds rise, since a cut replaces the earlier ones that it
   // undercuts.
-  cuts: List<Cut> = [],
+  pub readonly cuts: List<Cut> = [],
 }
   claim every cut in @cuts { cut.threshold < @requested }
 
@@ -52,7 +91,7 @@ pub fn Sampler.rate_before(self, period: Int) -> F64 {
 
 // Lowers the threshold of every period in the window that had a higher one.
 pub fn Sampler.lower(edit self, window: Periods, threshold: Threshold) {
-  require threshold < @current_threshold(window.last)
+  proved require threshold < @current_threshold(window.last)
 
   @cuts.retain(cut => cut.period >= window.first and cut.threshold < threshold)
   @cuts.push(Cut { period: window.last, threshold })
@@ -64,8 +103,12 @@ pub fn Sampler.is_lowered(self, window: Periods) -> Bool {
 
 // Divides the window by the rate at which it was sampled.
 pub fn Sampler.stretches(self, window: Periods) -> List<Stretch> {
+  proved require every cut in @cuts { cut.period <= window.last }
+
   var stretches = List<Stretch>(), first = window.first
   for cut in @cuts {
+    invariant window.first <= first <= window.last
+
     if cut.period < first { continue }
     periods = Periods { first, last: cut.period }
     stretches.push(Stretch { periods, rate: rate_of(cut.threshold) })

@@ -3,6 +3,7 @@
 // A trail doesn't list the periods in which its key appeared. It counts them, and notes the count
 // at each one that was sampled. Counting can start again from any sample, so old evidence expires
 // with no need to know which periods it came from.
+import ./report { Periods }
 import ./sampling { Priority, Threshold }
 
 pub data Sample {
@@ -23,7 +24,13 @@ pub type Trail {
   pub readonly samples: List<Sample>,  // Oldest first.
   pub readonly last_seen: Int,
   pub readonly counted: Int,
-} where samples.size > 0
+}
+  claim @samples.size > 0
+  claim every sample in @samples { 0 <= sample.counted_before < @counted }
+  claim every sample in @samples { sample.period + sample.longest_absence <= @last_seen }
+  claim every i in 0..@samples.size {
+    every j in 0..i { @samples[j].period < @samples[i].period }
+  }
 
 // What's known of a key from its first sample in the window onward.
 pub data Evidence { followed_since: Int, last_seen: Int, periods: Int, longest_absence: Int }
@@ -34,7 +41,7 @@ pub fn Trail.new(period: Int, priority: Priority) -> Trail {
 
 // Counts the key's first appearance in a period. It has a priority if the pair was sampled.
 pub fn Trail.add(edit self, period: Int, sampled: Priority?) {
-  require period > @last_seen
+  proved require period > @last_seen
 
   edit newest = @samples[@samples.size - 1]
   newest.longest_absence = max(newest.longest_absence, periods_between(@last_seen, period))
@@ -50,11 +57,30 @@ pub fn Trail.survives(self, window_start: Int, threshold: Threshold) -> Bool {
   @samples.any(sample => sample.survives(window_start, threshold))
 }
 
+pub fn Trail.push_live_priorities(self, window_start: Int, edit priorities: List<Priority>) {
+  claim every threshold: Threshold {
+    priorities.count(priority => priority < threshold)
+      == (old priorities).count(priority => priority < threshold)
+        + @survivor_count(window_start, threshold)
+  }
+
+  for at, sample in @samples {
+    invariant every threshold: Threshold {
+      priorities.count(priority => priority < threshold)
+        == (old priorities).count(priority => priority < threshold)
+          + @samples[..at].count(each => each.survives(window_start, threshold))
+    }
+
+    if sample.period >= window_start { priorities.push(sample.priority) }
+  }
+}
+
 // Drops the samples that don't survive. Nothing is lost from the first one that does onward.
 pub fn Trail.thin(edit self, window_start: Int, threshold: Threshold) {
-  require @survives(window_start, threshold)
+  proved require @survives(window_start, threshold)
 
   claim @is_thinned_from(old self, window_start, threshold)
+  claim @samples.size == (old self).survivor_count(window_start, threshold)
 
   if @samples.all(sample => sample.survives(window_start, threshold)) { return }
 
@@ -77,12 +103,14 @@ pub fn Trail.thin(edit self, window_start: Int, threshold: Threshold) {
 }
 
 // Returns none if every sample is from before the window.
-pub fn Trail.evidence(self, window_start: Int, now: Int) -> Evidence? {
-  live = @samples[(try @samples.find_where(sample => sample.period >= window_start))..]
+pub fn Trail.evidence(self, window: Periods) -> Evidence? {
+  proved require @last_seen <= window.last
+
+  live = @samples[(try @samples.find_where(sample => sample.period >= window.first))..]
   first = live[0]
 
   // The current period isn't over, so it doesn't lengthen the absence that's still going on.
-  var longest_absence = periods_between(@last_seen, now)
+  var longest_absence = periods_between(@last_seen, window.last)
   for sample in live {
     longest_absence = max(longest_absence, sample.longest_absence)
   }
@@ -117,8 +145,17 @@ pub spec fn Trail.is_thinned_from(
 ) -> Bool {
   @last_seen == before.last_seen
     and @counted == before.counted
+    and @samples.all(sample => sample.survives(window_start, threshold))
     and @samples.all(sample => before.samples.any(earlier => is_same_mark(earlier, sample)))
     and every sample in before.samples {
       if sample.survives(window_start, threshold) { @holds(sample.period, sample.priority) }
     }
+}
+
+pub spec fn Trail.is_below(self, threshold: Threshold) -> Bool {
+  @samples.all(sample => sample.priority < threshold)
+}
+
+pub spec fn Trail.survivor_count(self, window_start: Int, threshold: Threshold) -> Int {
+  @samples.count(sample => sample.survives(window_start, threshold))
 }

@@ -1,0 +1,16 @@
+// The claims say that no more than `room` get through. This says that no room is wasted.
+test "the threshold that fits is the first priority that doesn't" (priorities: List<Priority>) {
+  for room in 0..priorities.size {
+    expect threshold_to_fit(priorities, room, priority_count) == priorities.sorted()[room]
+  }
+}
+
+test "priorities that tie are dropped together" {
+  expect threshold_to_fit([5, 9, 9, 9], 2, priority_count) == 9
+  expect threshold_to_fit([0, 0], 1, 1) == 0
+}
+
+test "even the smallest rate samples something" {
+  expect threshold_for(F64.smallest_normal()) == 1
+  expect threshold_for(1.0) == priority_count
+}
