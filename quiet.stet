@@ -77,7 +77,7 @@ pub type Tracker<K: Key + Copy + Owned> {
 // The hash only has to tell keys apart. The tracker mixes it, and adds the period.
 pub fn Tracker.new(take hash: fn(K) -> u64, settings: Settings) -> Tracker<K> {
   claim result.seen.size == 0 and result.knows_repeats()
-  claim result.sample_count == 0 and identical(result.settings, settings)
+  claim result.periods is none and result.sample_count == 0 and identical(result.settings, settings)
 
   Tracker {
     settings,
@@ -91,6 +91,8 @@ pub fn Tracker.new(take hash: fn(K) -> u64, settings: Settings) -> Tracker<K> {
 
 // Makes this the current period, so that evidence expires even while no keys arrive.
 pub fn Tracker.advance(edit self, period: Int) fails Late {
+  claim fails == (old self).is_over(period)
+  claim if fails { identical(self, old self) } else { @has_moved_on(old @periods, period) }
   claim identical(@seen, old @seen)
 
   @periods = @window_at(period)
@@ -107,12 +109,9 @@ fn Tracker.window_at(self, period: Int) -> Periods fails Late {
 
 // Records that the key appeared in this period, which becomes the current one.
 pub fn Tracker.observe(edit self, key: read K, period: Int) fails Late {
-  claim fails == (old @periods is some(window) and period < window.last)
-  claim if fails {
-    identical(self, old self)
-  } else {
-    identical(@seen, with_sighting(old @seen, key, period))
-  }
+  claim fails == (old self).is_over(period)
+  claim if fails { identical(self, old self) } else { @has_moved_on(old @periods, period) }
+  claim if succeeds { identical(@seen, with_sighting(old @seen, key, period)) }
 
   // A repeat changes nothing at all, whatever has happened since the first sighting.
   claim if (old self).knows_repeats() and (old @seen).has(Sighting { key, period }) {
@@ -146,7 +145,7 @@ fn Tracker.make_room(edit self, window: Periods) {
 
   claim if (old self).knows_repeats() { @knows_repeats() }
   claim identical(@seen, old @seen) and identical(@settings, old @settings)
-  claim @sample_count <= @settings.capacity
+  claim @periods == old @periods and @sample_count <= @settings.capacity
 
   target = @settings.capacity - @settings.capacity / 4
   priorities = live_priorities(@trails, window.first)
@@ -229,6 +228,11 @@ fn live_priorities<K: Key>(trails: Map<K, Trail>, window_start: Int) -> List<Pri
 
 // Reports the `top` keys with the highest guaranteed counts. In a tie, the steadier key is first.
 pub fn Tracker.report(self, top: Size) -> Report<K> {
+  claim result.periods == @periods and result.findings.size <= top
+  claim every i in 1..result.findings.size {
+    result.findings[i - 1].guaranteed >= result.findings[i].guaranteed
+  }
+
   // The guaranteed count is never above the truth, and misses nothing since the key was followed.
   claim every finding in result.findings {
     result.periods is some(window)
@@ -270,6 +274,17 @@ data Sighting<K> { key: K, period: Int }
 spec fn with_sighting<K: Key + Copy>(seen: [Sighting<K>], key: K, period: Int) -> [Sighting<K>] {
   sighting = Sighting { key, period }
   if seen.has(sighting) { seen } else { seen + [sighting] }
+}
+
+pub spec fn Tracker.is_over(self, period: Int) -> Bool {
+  @periods is some(window) and period < window.last
+}
+
+// The window ends with this period, and is as long as was asked, unless it would then start before
+// the first period that the tracker was given.
+pub spec fn Tracker.has_moved_on(self, before: Periods?, period: Int) -> Bool {
+  first = max(before?.first else period, period - @settings.window + 1)
+  @periods is some(window) and window.first == first and window.last == period
 }
 
 // The true number of periods in which the key has appeared, from this one onward.
