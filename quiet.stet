@@ -13,6 +13,7 @@ import ./estimate
 import ./report
 import ./sampling { Priority, Sampler, Threshold, priority_of, threshold_to_fit }
 import ./trail { Trail }
+import ./thinning
 
 pub type Finding<K> = report.Finding<K>
 pub type Periods = report.Periods
@@ -64,7 +65,7 @@ pub type Tracker<K: Key + Copy + Owned> {
     every _, trail in @trails { trail.is_below(@sampler.current_threshold(window.last)) }
   }
 
-  claim @sample_count == held_count(@trails)
+  claim @sample_count == thinning.held_count(@trails)
   claim every pub method {
     identical(@settings, old @settings)
       and if old @sample_count <= @settings.capacity { @sample_count <= @settings.capacity }
@@ -148,82 +149,14 @@ fn Tracker.make_room(edit self, window: Periods) {
   claim @periods == old @periods and @sample_count <= @settings.capacity
 
   target = @settings.capacity - @settings.capacity / 4
-  priorities = live_priorities(@trails, window.first)
+  priorities = thinning.live_priorities(@trails, window.first)
   var threshold = @sampler.requested
   if priorities.size > target {
     threshold = threshold_to_fit(priorities, target, @sampler.current_threshold(window.last))
     @sampler.lower(window, threshold)
   }
 
-  @sample_count = thin_trails(edit @trails, window.first, threshold)
-}
-
-// Drops the samples that don't survive, and the keys that are left with none. Returns how many
-// samples remain.
-fn thin_trails<K: Key + Copy>(
-  edit trails: Map<K, Trail>,
-  window_start: Int,
-  threshold: Threshold,
-) -> Int {
-  proved require held_count(trails) <= Int.max_value()
-
-  claim result == held_count(trails)
-  claim result == survivor_count(old trails, window_start, threshold)
-  claim every key, trail in trails {
-    (old trails).get(key) is some(before) and trail.is_thinned_from(before, window_start, threshold)
-  }
-
-  claim every key, before in old trails {
-    if before.survives(window_start, threshold) { trails.has(key) }
-  }
-
-  trails.retain((_, trail) => trail.survives(window_start, threshold))
-  spec before = trails
-  prove survivor_count(before, window_start, threshold)
-    == survivor_count(old trails, window_start, threshold)
-  prove survivor_count(old trails, window_start, threshold) <= held_count(old trails)
-  var sample_count = 0
-  for at in 0..trails.size {
-    invariant trails.size == before.size and trails.keys() == before.keys()
-    invariant every i in at..trails.size { identical(trails.value_at(i), before.value_at(i)) }
-    invariant every i in 0..at {
-      trails.value_at(i).is_thinned_from(before.value_at(i), window_start, threshold)
-    }
-
-    invariant sample_count
-      == before.values()[..at].sum(trail => trail.survivor_count(window_start, threshold))
-
-    edit trail = trails.value_at(at)
-    trail.thin(window_start, threshold)
-    sample_count += trail.samples.size
-  }
-
-  sample_count
-}
-
-fn live_priorities<K: Key>(trails: Map<K, Trail>, window_start: Int) -> List<Priority> {
-  claim every threshold: Threshold {
-    result.count(priority => priority < threshold)
-      == survivor_count(trails, window_start, threshold)
-  }
-
-  claim every threshold: Threshold {
-    if trails.all((_, trail) => trail.is_below(threshold)) {
-      result.all(priority => priority < threshold)
-    }
-  }
-
-  var priorities = List<Priority>()
-  for at in 0..trails.size {
-    invariant every threshold: Threshold {
-      priorities.count(priority => priority < threshold)
-        == trails.values()[..at].sum(trail => trail.survivor_count(window_start, threshold))
-    }
-
-    trails.value_at(at).push_live_priorities(window_start, edit priorities)
-  }
-
-  priorities
+  @sample_count = thinning.thin_trails(edit @trails, window.first, threshold)
 }
 
 // Reports the `top` keys with the highest guaranteed counts. In a tie, the steadier key is first.
@@ -314,16 +247,4 @@ pub spec fn Tracker.knows_repeats(self) -> Bool {
         or (@trails.get(sighting.key) is some(trail) and trail.holds(window.last, priority))
     }
   }
-}
-
-spec fn held_count<K: Key>(trails: Map<K, Trail>) -> Int {
-  trails.values().sum(trail => trail.samples.size)
-}
-
-spec fn survivor_count<K: Key>(
-  trails: Map<K, Trail>,
-  window_start: Int,
-  threshold: Threshold,
-) -> Int {
-  trails.values().sum(trail => trail.survivor_count(window_start, threshold))
 }
