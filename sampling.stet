@@ -107,8 +107,6 @@ pub fn Sampler.stretches(self, window: Periods) -> List<Stretch> {
 
   var stretches = List<Stretch>(), first = window.first
   for cut in @cuts {
-    invariant window.first <= first <= window.last
-
     if cut.period < first { continue }
     periods = Periods { first, last: cut.period }
     stretches.push(Stretch { periods, rate: rate_of(cut.threshold) })

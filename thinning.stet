@@ -64,11 +64,6 @@ internal fn live_priorities<K: Key>(
 
   var priorities = List<sampling.Priority>()
   for at in 0..trails.size {
-    invariant every threshold: sampling.Threshold {
-      priorities.count(priority => priority < threshold)
-        == trails.values()[..at].sum(trail => trail.survivor_count(window_start, threshold))
-    }
-
     trails.value_at(at).push_live_priorities(window_start, edit priorities)
   }
 

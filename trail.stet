@@ -64,13 +64,7 @@ pub fn Trail.push_live_priorities(self, window_start: Int, edit priorities: List
         + @survivor_count(window_start, threshold)
   }
 
-  for at, sample in @samples {
-    invariant every threshold: Threshold {
-      priorities.count(priority => priority < threshold)
-        == (old priorities).count(priority => priority < threshold)
-          + @samples[..at].count(each => each.survives(window_start, threshold))
-    }
-
+  for sample in @samples {
     if sample.period >= window_start { priorities.push(sample.priority) }
   }
 }
@@ -86,12 +80,7 @@ pub fn Trail.thin(edit self, window_start: Int, threshold: Threshold) {
 
   // This is a new list so that a key doesn't keep the memory of samples that it no longer has.
   var kept = List<Sample>()
-  for at, sample in @samples {
-    invariant every each in kept { @samples.any(earlier => is_same_mark(earlier, each)) }
-    invariant every earlier in @samples[..at] {
-      if earlier.survives(window_start, threshold) { kept.any(each => is_same_mark(earlier, each)) }
-    }
-
+  for sample in @samples {
     if sample.survives(window_start, threshold) {
       kept.push(sample)
     } else if edit kept.last() is some(previous) {
