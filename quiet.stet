@@ -11,9 +11,9 @@ must only panic explicitly
 
 import ./estimate
 import ./report
-import ./sampling { Priority, Sampler, Threshold, priority_of, threshold_to_fit }
-import ./trail { Trail }
+import ./sampling { Sampler, priority_of, threshold_to_fit }
 import ./thinning
+import ./trail { Trail }
 
 pub type Finding<K> = report.Finding<K>
 pub type Periods = report.Periods
@@ -56,21 +56,26 @@ pub type Tracker<K: Key + Copy + Owned> {
   // Every key and period pair that was ever observed, once each. Only the proofs have this.
   seen: ProofOnly<List<Sighting<K>>> = proof_only([]),
 }
+  // The trails agree with what was observed.
   claim every sighting in @seen { @periods is some(window) and sighting.period <= window.last }
   claim every sighting in @seen { @seen.count(each => each == sighting) == 1 }
   claim every key, trail in @trails { is_exact(trail, key, @seen) }
+
+  // The window and the sampler are in step, and every sample is under the current threshold.
   claim if @periods is some(window) { window.count() <= @settings.window }
   claim every cut in @sampler.cuts { @periods is some(window) and cut.period <= window.last }
   claim if @periods is some(window) {
     every _, trail in @trails { trail.is_below(@sampler.current_threshold(window.last)) }
   }
 
+  // The capacity holds. A new tracker starts within it.
   claim @sample_count == thinning.held_count(@trails)
   claim every pub method {
     identical(@settings, old @settings)
       and if old @sample_count <= @settings.capacity { @sample_count <= @settings.capacity }
   }
 
+  // A repeat is always recognized. A new tracker starts out that way.
   claim every pub method {
     if (old self).knows_repeats() { @knows_repeats() }
   }

@@ -1,15 +1,13 @@
 // The passes over every trail by which a full tracker makes room.
-must only panic explicitly
-
-import ./sampling
-import ./trail
+import ./sampling { Priority, Threshold }
+import ./trail { Trail }
 
 // Drops the samples that don't survive, and the keys that are left with none. Returns how many
 // samples remain.
-internal fn thin_trails<K: Key + Copy>(
-  edit trails: Map<K, trail.Trail>,
+pub fn thin_trails<K: Key + Copy>(
+  edit trails: Map<K, Trail>,
   window_start: Int,
-  threshold: sampling.Threshold,
+  threshold: Threshold,
 ) -> Int {
   proved require held_count(trails) <= Int.max_value()
 
@@ -47,22 +45,20 @@ internal fn thin_trails<K: Key + Copy>(
   sample_count
 }
 
-internal fn live_priorities<K: Key>(
-  trails: Map<K, trail.Trail>,
-  window_start: Int,
-) -> List<sampling.Priority> {
-  claim every threshold: sampling.Threshold {
+// The priorities of the samples that haven't expired.
+pub fn live_priorities<K: Key>(trails: Map<K, Trail>, window_start: Int) -> List<Priority> {
+  claim every threshold: Threshold {
     result.count(priority => priority < threshold)
       == survivor_count(trails, window_start, threshold)
   }
 
-  claim every threshold: sampling.Threshold {
+  claim every threshold: Threshold {
     if trails.all((_, trail) => trail.is_below(threshold)) {
       result.all(priority => priority < threshold)
     }
   }
 
-  var priorities = List<sampling.Priority>()
+  var priorities = List<Priority>()
   for at in 0..trails.size {
     trails.value_at(at).push_live_priorities(window_start, edit priorities)
   }
@@ -70,14 +66,14 @@ internal fn live_priorities<K: Key>(
   priorities
 }
 
-internal spec fn held_count<K: Key>(trails: Map<K, trail.Trail>) -> Int {
+pub spec fn held_count<K: Key>(trails: Map<K, Trail>) -> Int {
   trails.values().sum(trail => trail.samples.size)
 }
 
 spec fn survivor_count<K: Key>(
-  trails: Map<K, trail.Trail>,
+  trails: Map<K, Trail>,
   window_start: Int,
-  threshold: sampling.Threshold,
+  threshold: Threshold,
 ) -> Int {
   trails.values().sum(trail => trail.survivor_count(window_start, threshold))
 }

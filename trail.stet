@@ -117,6 +117,9 @@ fn periods_between(earlier: Int, later: Int) -> u64 {
   if later > earlier { u64(i128(later) - i128(earlier) - 1) } else { 0 }
 }
 
+// The claims above are written in terms of these definitions, which are never compiled.
+
+// Two samples are the same but for the absence, which thinning may lengthen.
 pub spec fn is_same_mark(a: Sample, b: Sample) -> Bool {
   a.period == b.period and a.priority == b.priority and a.counted_before == b.counted_before
 }
