@@ -17,3 +17,12 @@
 5. The tracker never holds more samples than its capacity.
 6. If memory forces the sampling rate down, the report says so, and doesn't overstate the chance of
    detection.
+
+## Other rules
+- The rate may be lowered once the window's samples take over three quarters of the capacity, and
+  never sooner.
+- `sample_count` includes expired samples, which are dropped only when their room is needed.
+- Beside its samples, a tracker keeps 16 bytes for at most each period of the window, to remember the
+  lowered rates.
+- Keys that tie on both count and absence come in the order in which the tracker took them in.
+- The same sightings, hash and settings always give the same report. There's no hidden seed.
