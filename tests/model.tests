@@ -1,5 +1,5 @@
 // Compares the tracker with a model that keeps every sighting.
-import quiet { Finding, Periods, Report, Settings, Tracker }
+import quiet { Finding, Late, Periods, Report, Settings, Tracker }
 import random
 import splitmix
 
@@ -9,22 +9,23 @@ type Wait = Int where 1 <= it <= 4
 type Window = Int where 1 <= it <= 12
 type Capacity = Int where 1 <= it <= 24
 type Quarters = Int where 1 <= it <= 4
-type Step = see(Name) | wait_then_see(Wait, Name) | wait(Wait)
+type Step = see(Name) | wait_then_see(Wait, Name) | wait(Wait) | go_back(Wait, Name)
 
 fn hash_number(key: Int, seed: u64) -> u64 { u64.wrap(key) ^ seed }
 
 type Model {
   settings: Settings,
   seed: u64,
-  now: Int = 0,
+  start: Int,
+  now: Int,
   seen: Set<(Int, Int)> = Set(),
 
   // The latest period in which the requested samples took over three quarters of the capacity.
-  last_crowded: Int = -1,
+  last_crowded: Int? = none,
 }
 
 fn Model.periods(self) -> Periods {
-  Periods { first: max(0, @now - @settings.window + 1), last: @now }
+  Periods { first: @now - min(@now - @start, @settings.window - 1), last: @now }
 }
 
 // The model takes the rates from the report, and so checks that they're the ones that were used.
@@ -35,7 +36,8 @@ fn reported_rate(report: Report<Int>, period: Int) -> F64 {
 }
 
 fn Model.is_sampled(self, key: Int, period: Int, rate: F64) -> Bool {
-  bits = splitmix.mix(splitmix.mix(hash_number(key, @seed)) +% u64(period) *% splitmix.increment)
+  offset = u64.wrap(period) *% splitmix.increment
+  bits = splitmix.mix(splitmix.mix(hash_number(key, @seed)) +% offset)
   F64(bits >> 11) / F64(1 << 53) < rate
 }
 
@@ -93,6 +95,12 @@ fn take_step(edit tracker: Tracker<Int>, edit model: Model, step: Step) {
       model.now += periods
       tracker.advance(model.now)
     }
+    :go_back(periods, key) => if model.now.checked_sub(periods) is some(period) {
+      // The model is left alone, so any trace of these calls is a disagreement.
+      late = Late { period, current: model.now }
+      expect (tracker.observe(key, period) fails refusal) and refusal == late
+      expect (tracker.advance(period) fails refusal) and refusal == late
+    }
   }
 }
 
@@ -127,7 +135,9 @@ fn expect_honest_rates(report: Report<Int>, model: Model) {
     == model.now - model.periods().first + 1
 
   expect report.is_rate_lowered == rates.any(rate => rate < model.settings.rate)
-  if report.is_rate_lowered { expect model.last_crowded >= model.periods().first }
+  if report.is_rate_lowered {
+    expect model.last_crowded is some(period) and period >= model.periods().first
+  }
 }
 
 // Repeats every sighting of the current period.
@@ -139,9 +149,28 @@ fn expect_repeats_change_nothing(edit tracker: Tracker<Int>, model: Model) {
   }
 }
 
-fn compare(settings: Settings, seed: u64, steps: [Step]) {
-  var tracker = Tracker<Int>.new(hash_number(_, seed), settings), model = Model { settings, seed }
-  tracker.advance(0)
+// Where among the Ints a run takes place.
+type Era = from_zero | across_zero | from_smallest | up_to_largest
+
+fn first_period(era: Era, steps: [Step]) -> Int {
+  length = steps.sum(step => match step {
+    :wait(periods) | :wait_then_see(periods, _) => Int(periods)
+    :see(_) | :go_back(_, _) => 0
+  })
+
+  match era {
+    :from_zero => 0
+    :across_zero => -1 - length / 2
+    :from_smallest => Int.min_value()
+    :up_to_largest => Int.max_value() - length
+  }
+}
+
+fn compare(settings: Settings, seed: u64, era: Era, steps: [Step]) {
+  start = first_period(era, steps)
+  var tracker = Tracker<Int>.new(hash_number(_, seed), settings)
+  var model = Model { settings, seed, start, now: start }
+  tracker.advance(start)
   for step in steps {
     take_step(edit tracker, edit model, step)
     expect tracker.sample_count <= settings.capacity
@@ -151,11 +180,11 @@ fn compare(settings: Settings, seed: u64, steps: [Step]) {
   }
 }
 
-data Setup { window: Window, capacity: Capacity, rate: Quarters, seed: u64 }
+data Setup { window: Window, capacity: Capacity, rate: Quarters, seed: u64, era: Era }
 
 test "it agrees with the model" (setup: Setup, steps: List<Step>) {
-  Setup { window, capacity, rate, seed } = setup
-  compare(Settings { window, capacity, rate: F64(rate) / 4.0 }, seed, steps)
+  Setup { window, capacity, rate, seed, era } = setup
+  compare(Settings { window, capacity, rate: F64(rate) / 4.0 }, seed, era, steps)
 }
 
 // Generated lists are short, and seldom fill the tracker several times over.
@@ -166,7 +195,8 @@ test "it agrees with the model through long runs of busy and idle periods" {
     key = rng.below(6)
     is_waiting = rng.below(if at / 50 % 2 == 0 { 8 } else { 2 }) == 0
     steps.push(if is_waiting { :wait_then_see(1 + rng.below(2), key) } else { :see(key) })
+    if at % 10 == 9 { steps.push(:go_back(1 + at % 3, key)) }
   }
 
-  compare(Settings { window: each(3, 12), capacity: each(1, 8, 20) }, seed, steps)
+  compare(Settings { window: each(3, 12), capacity: each(1, 8, 20) }, seed, each(Era.all), steps)
 }
