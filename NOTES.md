@@ -24,5 +24,6 @@
 - `sample_count` includes expired samples, which are dropped only when their room is needed.
 - Beside its samples, a tracker keeps 16 bytes for at most each period of the window, to remember the
   lowered rates.
-- Keys that tie on both count and absence come in the order in which the tracker took them in.
+- Keys that tie on both count and absence come in the order in which the tracker took them in. A key
+  keeps its place until all its samples are dropped, even if they expired before it came back.
 - The same sightings, hash and settings always give the same report. There's no hidden seed.

@@ -80,6 +80,35 @@ test "of two keys with the same count, the steadier is first" {
   expect counts(tracker) == [("backup", 4), ("bad release", 4)]
 }
 
+fn observe_all(edit tracker: Tracker<Text>, keys: [Text], period: Int) {
+  for key in keys { tracker.observe(key, period) }
+}
+
+test "keys that tie come in the order in which they were taken in" {
+  var tracker = Tracker<Text>.new(hash_text, Settings { window: 30 })
+  observe_all(edit tracker, ["b", "c", "a"], 1)
+  observe_all(edit tracker, ["a", "b", "c"], 2)
+  expect counts(tracker) == [("b", 2), ("c", 2), ("a", 2)]
+  expect tracker.report(1).findings.map(finding => finding.key) == ["b"]
+}
+
+// Even an unstable sort tends to keep the order of a short list.
+test "a long run of ties keeps its order, even after room was made" {
+  var tracker = Tracker<Text>.new(hash_text, Settings { window: 30, capacity: 400 })
+  keys = List.filled_by(1000, n => "key {n}")
+  observe_all(edit tracker, keys, 1)
+  listed = tracker.report(1000).findings.map(finding => finding.key)
+  expect listed.size >= 300 and listed == keys.filter(key => listed.has(key))
+}
+
+test "a key that expired keeps its place among ties until its samples are dropped" {
+  (capacity, first, second) = each((100, "old", "new"), (4, "new", "old"))
+  var tracker = Tracker<Text>.new(hash_text, Settings { window: 1, capacity })
+  observe_all(edit tracker, ["old", "a", "b", "c"], 1)
+  observe_all(edit tracker, ["new", "old"], 2)
+  expect counts(tracker) == [(first, 1), (second, 1)]
+}
+
 test "a key can return after more periods than an Int can count" {
   var tracker = Tracker<Text>.new(hash_text, Settings { window: 10 })
   for period in [Int.min_value(), Int.max_value()] { tracker.observe("backup", period) }

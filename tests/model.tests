@@ -20,6 +20,13 @@ type Model {
   now: Int,
   seen: Set<(Int, Int)> = Set(),
 
+  // The pairs that are held as samples, and their keys in the order in which they were taken in.
+  samples: List<(Int, Int)> = [],
+  keys: List<Int> = [],
+
+  // The periods whose rate isn't the requested one.
+  lowered_rates: Map<Int, F64> = Map(),
+
   // The latest period in which the requested samples took over three quarters of the capacity.
   last_crowded: Int? = none,
 }
@@ -28,17 +35,43 @@ fn Model.periods(self) -> Periods {
   Periods { first: @now - min(@now - @start, @settings.window - 1), last: @now }
 }
 
-// The model takes the rates from the report, and so checks that they're the ones that were used.
-fn reported_rate(report: Report<Int>, period: Int) -> F64 {
-  stretches = report.stretches.filter(each => each.periods.first <= period <= each.periods.last)
-  expect stretches.size == 1
-  stretches[0].rate
-}
+fn Model.rate(self, period: Int) -> F64 { @lowered_rates.get(period) else @settings.rate }
 
-fn Model.is_sampled(self, key: Int, period: Int, rate: F64) -> Bool {
+// A number from 0 to 1. The pair is sampled if it's below the rate.
+fn Model.draw(self, key: Int, period: Int) -> F64 {
   offset = u64.wrap(period) *% splitmix.increment
   bits = splitmix.mix(splitmix.mix(hash_number(key, @seed)) +% offset)
-  F64(bits >> 11) / F64(1 << 53) < rate
+  F64(bits >> 11) / F64(1 << 53)
+}
+
+fn Model.is_sampled(self, key: Int, period: Int) -> Bool { @draw(key, period) < @rate(period) }
+
+fn Model.see(edit self, key: Int) {
+  if not @seen.has((key, @now)) and @is_sampled(key, @now) {
+    @samples.push((key, @now))
+    @keys.push_unique(key)
+    if @samples.size > @settings.capacity { @make_room() }
+  }
+
+  @seen.add((key, @now))
+  wanted = @seen.count(((name, period)) => {
+    period >= @periods().first and @draw(name, period) < @settings.rate
+  })
+
+  if 4 * wanted > 3 * @settings.capacity { @last_crowded = @now }
+}
+
+// Drops the expired samples, and then lowers the rate until three quarters of the capacity is used.
+fn Model.make_room(edit self) {
+  window = @periods()
+  live = @samples.filter(((_, period)) => period >= window.first)
+  draws = live.map(((key, period)) => @draw(key, period)).sorted()
+  if draws.get((3 * @settings.capacity).ceil_div(4)) is some(rate) {
+    for period in window.first..=window.last { @lowered_rates[period] = min(@rate(period), rate) }
+  }
+
+  @samples = live.filter(((key, period)) => @is_sampled(key, period))
+  @keys = @keys.filter(key => @samples.any(((name, _)) => name == key))
 }
 
 // The periods of the window in which the key appeared.
@@ -61,23 +94,22 @@ fn Model.longest_absence(self, key: Int, since: Int) -> Int {
   longest
 }
 
-fn Model.estimate(self, followed: [Int], report: Report<Int>) -> F64 {
+fn Model.estimate(self, followed: [Int]) -> F64 {
   since = followed[0]
   if since == @periods().first { return 0.0 }
-  rate = reported_rate(report, since - 1)
+  rate = @rate(since - 1)
   pace = F64(followed.size - 1) / F64(@now - since + 1)
   min(pace * F64(since - @periods().first), (1.0 - rate) / rate)
 }
 
-fn Model.finding(self, key: Int, report: Report<Int>) -> Finding<Int>? {
+fn Model.finding(self, key: Int) -> Finding<Int>? {
   appearances = @appearances(key)
-  first =
-    try appearances.find_where(period => @is_sampled(key, period, reported_rate(report, period)))
+  first = try appearances.find_where(period => @is_sampled(key, period))
   followed = appearances[first..]
   Finding {
     key,
     guaranteed: followed.size,
-    estimated_missed: @estimate(followed, report),
+    estimated_missed: @estimate(followed),
     followed_since: followed[0],
     last_seen: followed[followed.size - 1],
     longest_absence: @longest_absence(key, followed[0]),
@@ -106,21 +138,24 @@ fn take_step(edit tracker: Tracker<Int>, edit model: Model, step: Step) {
 
 fn see(edit tracker: Tracker<Int>, edit model: Model, key: Int) {
   tracker.observe(key, model.now)
-  model.seen.add((key, model.now))
-  wanted = model.seen.count(((name, period)) => {
-    period >= model.periods().first and model.is_sampled(name, period, model.settings.rate)
-  })
-
-  if 4 * wanted > 3 * model.settings.capacity { model.last_crowded = model.now }
+  model.see(key)
 }
 
 fn expect_agreement(tracker: Tracker<Int>, model: Model) {
   report = tracker.report(100)
   expect report.periods == model.periods()
   expect report.findings.sorted_by(finding => finding.key)
-    == [0, 1, 2, 3, 4, 5].filter_map(key => model.finding(key, report))
+    == [0, 1, 2, 3, 4, 5].filter_map(key => model.finding(key))
 
-  expect report.findings.map(finding => (-finding.guaranteed, finding.longest_absence)).is_sorted()
+  ranks = report.findings.map(finding => {
+    (
+      -finding.guaranteed,
+      finding.longest_absence,
+      model.keys.find(finding.key) else panic("no key"),
+    )
+  })
+
+  expect ranks.is_sorted()
   expect report.findings.all(finding => {
     F64(finding.guaranteed) <= finding.estimated_total() <= F64(model.periods().count())
   })
@@ -129,6 +164,11 @@ fn expect_agreement(tracker: Tracker<Int>, model: Model) {
 }
 
 fn expect_honest_rates(report: Report<Int>, model: Model) {
+  for period in model.periods().first..=model.now {
+    stretches = report.stretches.filter(each => each.periods.first <= period <= each.periods.last)
+    expect stretches.map(stretch => stretch.rate) == [model.rate(period)]
+  }
+
   rates = report.stretches.map(stretch => stretch.rate)
   expect rates.is_sorted() and rates.all(rate => rate <= model.settings.rate)
   expect report.stretches.sum(each => each.periods.last - each.periods.first + 1)
@@ -173,7 +213,7 @@ fn compare(settings: Settings, seed: u64, era: Era, steps: [Step]) {
   tracker.advance(start)
   for step in steps {
     take_step(edit tracker, edit model, step)
-    expect tracker.sample_count <= settings.capacity
+    expect tracker.sample_count == model.samples.size <= settings.capacity
     expect_agreement(tracker, model)
     expect_honest_rates(tracker.report(0), model)
     expect_repeats_change_nothing(edit tracker, model)
