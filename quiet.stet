@@ -75,6 +75,9 @@ pub type Tracker<K: Key + Copy + Owned> {
       and if old @sample_count <= @settings.capacity { @sample_count <= @settings.capacity }
   }
 
+  // Remembering the lowered rates takes at most one cut for each period of a window.
+  claim @sampler.cuts.size <= @settings.window
+
   // A repeat is always recognized. A new tracker starts out that way.
   claim every pub method {
     if (old self).knows_repeats() { @knows_repeats() }

@@ -148,6 +148,15 @@ test "expired samples make room without lowering the rate" {
   expect counts(tracker).size == 75
 }
 
+// Each flood is smaller than the last, so no cut undercuts the one before it.
+test "the lowered rates are forgotten once they've left the window" {
+  var tracker = Tracker<Text>.new(hash_text, Settings { window: 1, capacity: 100 })
+  for period, keys in [3200, 1600, 800, 400, 200] {
+    flood(edit tracker, period, keys)
+    expect tracker.sampler.cuts.map(cut => cut.period) == [period]
+  }
+}
+
 fn same_hash(_key: Str) -> u64 { 7 }
 
 test "the capacity holds even if every key has the same hash" {

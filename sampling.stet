@@ -68,14 +68,16 @@ pub data Cut { period: Int, threshold: Threshold }
 
 // Knows each period's threshold. A period starts with the one that the user asked for, so the rate
 // recovers as soon as there's room, and every cut made in or after that period lowers it.
-pub type Sampler {
-  pub readonly requested: Threshold,
+pub type Sampler { pub readonly requested: Threshold, pub readonly cuts: List<Cut> = [] }
+  claim every cut in @cuts { cut.threshold < @requested }
 
   // Both the periods and the thresholds rise, since a cut replaces the earlier ones that it
   // undercuts.
-  pub readonly cuts: List<Cut> = [],
-}
-  claim every cut in @cuts { cut.threshold < @requested }
+  claim every i in 0..@cuts.size {
+    every j in 0..i {
+      @cuts[j].period < @cuts[i].period and @cuts[j].threshold < @cuts[i].threshold
+    }
+  }
 
 pub fn Sampler.new(rate: Rate) -> Sampler { Sampler { requested: threshold_for(rate) } }
 
@@ -92,9 +94,14 @@ pub fn Sampler.rate_before(self, period: Int) -> F64 {
 // Lowers the threshold of every period in the window that had a higher one.
 pub fn Sampler.lower(edit self, window: Periods, threshold: Threshold) {
   proved require threshold < @current_threshold(window.last)
+  proved require every cut in @cuts { cut.period <= window.last }
+
+  // The cuts that have left the window are forgotten, and no period has two.
+  claim @cuts.size <= window.count()
 
   @cuts.retain(cut => cut.period >= window.first and cut.threshold < threshold)
   @cuts.push(Cut { period: window.last, threshold })
+  proof pigeonhole_in_range(@cuts, cut => cut.period, window.first, window.last + 1)
 }
 
 pub fn Sampler.is_lowered(self, window: Periods) -> Bool {
