@@ -87,6 +87,8 @@ pub type Tracker<K: Key + Copy + Owned> {
 pub fn Tracker.new(take hash: fn(K) -> u64, settings: Settings) -> Tracker<K> {
   claim result.seen.size == 0 and result.knows_repeats()
   claim result.periods is none and result.sample_count == 0 and identical(result.settings, settings)
+  claim result.sampler.cuts.is_empty()
+  claim (sampling.rate_of(result.sampler.requested) - settings.rate).abs() <= 1e-15
 
   Tracker {
     settings,
@@ -179,6 +181,18 @@ pub fn Tracker.report(self, top: Size) -> Report<K> {
     result.periods is some(window)
       and finding.guaranteed <= appearances(@seen, finding.key, window.first)
       and finding.guaranteed == appearances(@seen, finding.key, finding.followed_since)
+  }
+
+  // The rates are the sampler's, for each period of the window, and the lowest comes first.
+  claim if @periods is some(window) {
+    report.divides(result.stretches, window)
+      and report.rates_rise(result.stretches)
+      and result.stretches.all(stretch => @sampler.is_rate_of(stretch))
+      and result.is_rate_lowered == any period in window.first..=window.last {
+        @sampler.threshold_in(period) < @sampler.requested
+      }
+  } else {
+    result.stretches.is_empty() and not result.is_rate_lowered
   }
 
   periods = @periods

@@ -61,3 +61,20 @@ pub fn Report.chance_of_detection(self, appearances: Int) -> F64 {
 
   0.0 - log_of_miss.expm1()
 }
+
+// Claims about a report are written in terms of these definitions, which are never compiled.
+
+// The stretches follow one another from the window's start to its end, with no gap or overlap.
+pub spec fn divides(stretches: [Stretch], window: Periods) -> Bool {
+  stretches.size > 0
+    and stretches[0].periods.first == window.first
+    and stretches[stretches.size - 1].periods.last == window.last
+    and every i in 1..stretches.size {
+      stretches[i].periods.first == stretches[i - 1].periods.last + 1
+    }
+}
+
+// No stretch has a lower rate than an earlier one, which chance_of_detection relies on.
+pub spec fn rates_rise(stretches: [Stretch]) -> Bool {
+  every i in 1..stretches.size { stretches[i - 1].rate <= stretches[i].rate }
+}

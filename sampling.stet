@@ -1,7 +1,7 @@
 // Decides which key and period pairs are sampled. Each pair has a priority that looks random but
 // depends only on the pair, and is sampled if that's below a threshold.
 import splitmix
-import ./report { Periods, Stretch }
+import ./report { Periods, Stretch, divides, rates_rise }
 
 // Priorities have 53 bits, so that a threshold converts to a float exactly.
 const priority_count = 1 << 53
@@ -19,10 +19,18 @@ pub fn priority_of(key_hash: u64, period: Int) -> Priority {
 }
 
 fn threshold_for(rate: Rate) -> Threshold {
+  claim never panics
+  claim (rate_of(result) - rate).abs() <= 1e-15
+
   (rate * F64(priority_count)).ceil().to_int(0, priority_count) else panic("a rate is at most 1")
 }
 
-fn rate_of(threshold: Threshold) -> F64 { F64(threshold) / F64(priority_count) }
+// The share of all priorities that are below the threshold.
+pub fn rate_of(threshold: Threshold) -> F64 {
+  claim 0.0 <= result <= 1.0
+
+  F64(threshold) / F64(priority_count)
+}
 
 // Returns the highest threshold under the limit that lets at most `room` of these priorities
 // through. Each pass halves the range and drops the priorities outside it, so it's about linear in
@@ -79,14 +87,22 @@ pub type Sampler { pub readonly requested: Threshold, pub readonly cuts: List<Cu
     }
   }
 
-pub fn Sampler.new(rate: Rate) -> Sampler { Sampler { requested: threshold_for(rate) } }
+pub fn Sampler.new(rate: Rate) -> Sampler {
+  claim result.cuts.is_empty() and (rate_of(result.requested) - rate).abs() <= 1e-15
+
+  Sampler { requested: threshold_for(rate) }
+}
 
 pub fn Sampler.current_threshold(self, now: Int) -> Threshold {
+  claim if @cuts.all(cut => cut.period <= now) { result == @threshold_in(now) }
+
   if @cuts.last() is some(cut) and cut.period == now { cut.threshold } else { @requested }
 }
 
 // The rate in the period before this one.
 pub fn Sampler.rate_before(self, period: Int) -> F64 {
+  claim if period > Int.min_value() { result == rate_of(@threshold_in(period - 1)) }
+
   cut = @cuts.get(@cuts.partition_point(each => each.period < period.saturating_sub(1)))
   rate_of(cut?.threshold else @requested)
 }
@@ -95,6 +111,10 @@ pub fn Sampler.rate_before(self, period: Int) -> F64 {
 pub fn Sampler.lower(edit self, window: Periods, threshold: Threshold) {
   proved require threshold < @current_threshold(window.last)
   proved require every cut in @cuts { cut.period <= window.last }
+
+  claim every period in window.first..=window.last {
+    @threshold_in(period) == min((old self).threshold_in(period), threshold)
+  }
 
   // The cuts that have left the window are forgotten, and no period has two.
   claim @cuts.size <= window.count()
@@ -105,6 +125,8 @@ pub fn Sampler.lower(edit self, window: Periods, threshold: Threshold) {
 }
 
 pub fn Sampler.is_lowered(self, window: Periods) -> Bool {
+  claim result == any period in window.first..=window.last { @threshold_in(period) < @requested }
+
   @cuts.any(cut => cut.period >= window.first)
 }
 
@@ -112,9 +134,30 @@ pub fn Sampler.is_lowered(self, window: Periods) -> Bool {
 pub fn Sampler.stretches(self, window: Periods) -> List<Stretch> {
   proved require every cut in @cuts { cut.period <= window.last }
 
+  claim divides(result, window) and rates_rise(result)
+  claim every stretch in result { @is_rate_of(stretch) }
+
   var stretches = List<Stretch>(), first = window.first
-  for cut in @cuts {
+  for at, cut in @cuts {
+    invariant window.first <= first <= window.last
+    invariant every i in 0..at { @cuts[i].period < first }
+    invariant if stretches.is_empty() {
+      first == window.first
+    } else {
+      first > window.first and divides(stretches, Periods { first: window.first, last: first - 1 })
+    }
+
+    invariant rates_rise(stretches)
+    invariant every stretch in stretches { @is_rate_of(stretch) }
+    invariant if stretches.last() is some(stretch) {
+      at > 0
+        and first == @cuts[at - 1].period + 1
+        and stretch.rate == rate_of(@cuts[at - 1].threshold)
+    }
+
     if cut.period < first { continue }
+    prove every period in first..=cut.period { @threshold_in(period) == cut.threshold }
+    prove if at > 0 { rate_of(@cuts[at - 1].threshold) <= rate_of(cut.threshold) }
     periods = Periods { first, last: cut.period }
     stretches.push(Stretch { periods, rate: rate_of(cut.threshold) })
     if cut.period == window.last { return stretches }
@@ -127,4 +170,25 @@ pub fn Sampler.stretches(self, window: Periods) -> List<Stretch> {
   })
 
   stretches
+}
+
+// The claims above are written in terms of these definitions, which are never compiled.
+
+// The lowest threshold that the period has been held to.
+pub spec fn Sampler.threshold_in(self, period: Int) -> Threshold {
+  claim result <= @requested
+  claim every cut in @cuts {
+    if cut.period >= period { result <= cut.threshold }
+  }
+
+  claim result == @requested
+    or any cut in @cuts { cut.period >= period and cut.threshold == result }
+
+  @cuts.first_where(cut => cut.period >= period)?.threshold else @requested
+}
+
+pub spec fn Sampler.is_rate_of(self, stretch: Stretch) -> Bool {
+  every period in stretch.periods.first..=stretch.periods.last {
+    stretch.rate == rate_of(@threshold_in(period))
+  }
 }

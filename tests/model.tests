@@ -180,6 +180,28 @@ fn expect_honest_rates(report: Report<Int>, model: Model) {
   }
 }
 
+// The chance that a key which appeared in just these periods had one of them sampled.
+fn Model.chance(self, periods: [Int]) -> F64 {
+  var miss = 1.0
+  for period in periods { miss *= 1.0 - @rate(period) }
+  1.0 - miss
+}
+
+fn expect_honest_chances(report: Report<Int>, model: Model) {
+  window = List.filled_by(model.periods().count(), at => model.periods().first + at)
+  lowest_first = window.sorted_by(period => model.rate(period))
+  for count in 0..=window.size + 1 {
+    worst = model.chance(lowest_first.first_items(count))
+    expect report.chance_of_detection(count).is_near(worst, 1e-12)
+  }
+
+  // No key is promised a better chance than it had.
+  for key in 0..6 {
+    periods = model.appearances(key)
+    expect report.chance_of_detection(periods.size) <= model.chance(periods) + 1e-12
+  }
+}
+
 // Repeats every sighting of the current period.
 fn expect_repeats_change_nothing(edit tracker: Tracker<Int>, model: Model) {
   before = tracker.report(100)
@@ -216,6 +238,7 @@ fn compare(settings: Settings, seed: u64, era: Era, steps: [Step]) {
     expect tracker.sample_count == model.samples.size <= settings.capacity
     expect_agreement(tracker, model)
     expect_honest_rates(tracker.report(0), model)
+    expect_honest_chances(tracker.report(0), model)
     expect_repeats_change_nothing(edit tracker, model)
   }
 }
