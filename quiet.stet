@@ -78,14 +78,14 @@ pub type Tracker<K: Key + Copy + Owned> {
   // Remembering the lowered rates takes at most one cut for each period of a window.
   claim @sampler.cuts.size <= @settings.window
 
-  // A repeat is always recognized. A new tracker starts out that way.
+  // The samples are always the ones that the rates call for. A new tracker starts out that way.
   claim every pub method {
-    if (old self).knows_repeats() { @knows_repeats() }
+    if (old self).is_faithful() { @is_faithful() }
   }
 
 // The hash only has to tell keys apart. The tracker mixes it, and adds the period.
 pub fn Tracker.new(take hash: fn(K) -> u64, settings: Settings) -> Tracker<K> {
-  claim result.seen.size == 0 and result.knows_repeats()
+  claim result.seen.size == 0 and result.is_faithful()
   claim result.periods is none and result.sample_count == 0 and identical(result.settings, settings)
   claim result.sampler.cuts.is_empty()
   claim (sampling.rate_of(result.sampler.requested) - settings.rate).abs() <= 1e-15
@@ -125,7 +125,7 @@ pub fn Tracker.observe(edit self, key: read K, period: Int) fails Late {
   claim if succeeds { identical(@seen, with_sighting(old @seen, key, period)) }
 
   // A repeat changes nothing at all, whatever has happened since the first sighting.
-  claim if (old self).knows_repeats() and (old @seen).has(Sighting { key, period }) {
+  claim if (old self).is_faithful() and (old @seen).has(Sighting { key, period }) {
     identical(self, old self)
   }
 
@@ -154,7 +154,7 @@ pub fn Tracker.observe(edit self, key: read K, period: Int) fails Late {
 fn Tracker.make_room(edit self, window: Periods) {
   proved require @periods == window
 
-  claim if (old self).knows_repeats() { @knows_repeats() }
+  claim if (old self).is_faithful() { @is_faithful() }
   claim identical(@seen, old @seen) and identical(@settings, old @settings)
   claim @periods == old @periods and @sample_count <= @settings.capacity
 
@@ -183,6 +183,24 @@ pub fn Tracker.report(self, top: Size) -> Report<K> {
       and finding.guaranteed == appearances(@seen, finding.key, finding.followed_since)
   }
 
+  // A key is listed once, and is counted from the first period of the window that was sampled.
+  claim result.findings.all_distinct(finding => finding.key)
+  claim if @is_faithful() {
+    every finding in result.findings { @is_first_sample(finding.key, finding.followed_since) }
+  }
+
+  // A key that was sampled is only left out if the report is full of keys that rank as high.
+  claim if @is_faithful() {
+    every sighting in @seen {
+      if @is_sampled(sighting.key, sighting.period) {
+        result.findings.any(finding => finding.key == sighting.key)
+          or (result.findings.size == top and every finding in result.findings {
+            finding.guaranteed >= appearances(@seen, sighting.key, sighting.period)
+          })
+      }
+    }
+  }
+
   // The rates are the sampler's, for each period of the window, and the lowest comes first.
   claim if @periods is some(window) {
     report.divides(result.stretches, window)
@@ -198,20 +216,7 @@ pub fn Tracker.report(self, top: Size) -> Report<K> {
   periods = @periods
     else return Report { periods: none, findings: [], is_rate_lowered: false, stretches: [] }
 
-  var findings = List<Finding<K>>()
-  for key, trail in @trails {
-    evidence = trail.evidence(periods) else continue
-    rate = @sampler.rate_before(evidence.followed_since)
-    findings.push(Finding {
-      key,
-      guaranteed: evidence.periods,
-      estimated_missed: estimate.missed_periods(evidence, periods, rate),
-      followed_since: evidence.followed_since,
-      last_seen: evidence.last_seen,
-      longest_absence: evidence.longest_absence,
-    })
-  }
-
+  var findings = @findings(periods)
   findings.sort_by(finding => (-finding.guaranteed, finding.longest_absence))
   findings.truncate(top)
   Report {
@@ -219,6 +224,84 @@ pub fn Tracker.report(self, top: Size) -> Report<K> {
     findings,
     is_rate_lowered: @sampler.is_lowered(periods),
     stretches: @sampler.stretches(periods),
+  }
+}
+
+// One finding for each followed key, in the order in which they were taken in.
+fn Tracker.findings(self, window: Periods) -> List<Finding<K>> {
+  proved require @periods == window
+
+  claim result.all_distinct(finding => finding.key)
+  claim every finding in result {
+    finding.guaranteed <= appearances(@seen, finding.key, window.first)
+      and finding.guaranteed == appearances(@seen, finding.key, finding.followed_since)
+  }
+
+  claim if @is_faithful() {
+    every finding in result { @is_first_sample(finding.key, finding.followed_since) }
+  }
+
+  claim if @is_faithful() {
+    every sighting in @seen {
+      if @is_sampled(sighting.key, sighting.period) {
+        result.any(
+          finding => finding.key == sighting.key and finding.followed_since <= sighting.period
+        )
+      }
+    }
+  }
+
+  var findings = List<Finding<K>>()
+  for key, trail in @trails {
+    invariant findings.all_distinct(finding => finding.key)
+    invariant every finding in findings { not _rest.has(finding.key) }
+    invariant if @is_faithful() {
+      every sighting in @seen {
+        if @is_sampled(sighting.key, sighting.period) and not _rest.has(sighting.key) {
+          findings.any(
+            finding => finding.key == sighting.key and finding.followed_since <= sighting.period
+          )
+        }
+      }
+    }
+
+    if @finding(key, trail, window) is some(finding) { findings.push(finding) }
+  }
+
+  findings
+}
+
+// Returns none if all the key's samples have expired.
+fn Tracker.finding(self, key: read K, trail: Trail, window: Periods) -> Finding<K>? {
+  proved require @periods == window and @trails.get(key) == trail
+
+  claim if result is some(finding) {
+    finding.key == key
+      and finding.guaranteed <= appearances(@seen, key, window.first)
+      and finding.guaranteed == appearances(@seen, key, finding.followed_since)
+  }
+
+  claim if @is_faithful() and result is some(finding) {
+    @is_first_sample(key, finding.followed_since)
+  }
+
+  claim if @is_faithful() {
+    every sighting in @seen {
+      if sighting.key == key and @is_sampled(key, sighting.period) {
+        result is some(finding) and finding.followed_since <= sighting.period
+      }
+    }
+  }
+
+  evidence = try trail.evidence(window)
+  rate = @sampler.rate_before(evidence.followed_since)
+  Finding {
+    key,
+    guaranteed: evidence.periods,
+    estimated_missed: estimate.missed_periods(evidence, window, rate),
+    followed_since: evidence.followed_since,
+    last_seen: evidence.last_seen,
+    longest_absence: evidence.longest_absence,
   }
 }
 
@@ -254,19 +337,53 @@ spec fn is_exact<K: Key + Copy>(trail: Trail, key: K, seen: [Sighting<K>]) -> Bo
       if sighting.key == key { sighting.period <= trail.last_seen }
     })
     and every sample in trail.samples {
-      sample.period <= trail.last_seen
+      seen.has(Sighting { key, period: sample.period })
+        and sample.period <= trail.last_seen
         and trail.counted - sample.counted_before == appearances(seen, key, sample.period)
     }
 }
 
-// Each sighting of the current period either has its sample, or would be turned away again.
-pub spec fn Tracker.knows_repeats(self) -> Bool {
+// Whether the pair's hash is within the rate that a report gives for its period.
+spec fn Tracker.is_chosen(self, key: K, period: Int) -> Bool {
+  priority_of(@hash(key), period) < @sampler.threshold_in(period)
+}
+
+// The key appeared in this period of the window, and the pair was chosen.
+spec fn Tracker.is_sampled(self, key: K, period: Int) -> Bool {
+  @periods is some(window)
+    and period >= window.first
+    and @seen.has(Sighting { key, period })
+    and @is_chosen(key, period)
+}
+
+spec fn Tracker.is_first_sample(self, key: K, period: Int) -> Bool {
+  @is_sampled(key, period) and every sighting in @seen {
+    if sighting.key == key and sighting.period < period { not @is_sampled(key, sighting.period) }
+  }
+}
+
+// Within the window, the samples are just the chosen sightings. This would be a claim of the type,
+// but such a claim can't call the user's hash, which isn't known to return.
+pub spec fn Tracker.is_faithful(self) -> Bool {
   window = @periods else return true
+  @lacks_no_sample(window) and @has_no_stray_sample(window)
+}
+
+spec fn Tracker.lacks_no_sample(self, window: Periods) -> Bool {
   every sighting in @seen {
-    if sighting.period == window.last {
-      priority = priority_of(@hash(sighting.key), window.last)
-      priority >= @sampler.current_threshold(window.last)
-        or (@trails.get(sighting.key) is some(trail) and trail.holds(window.last, priority))
+    if sighting.period >= window.first and @is_chosen(sighting.key, sighting.period) {
+      @trails.get(sighting.key) is some(trail)
+        and trail.holds(sighting.period, priority_of(@hash(sighting.key), sighting.period))
+    }
+  }
+}
+
+spec fn Tracker.has_no_stray_sample(self, window: Periods) -> Bool {
+  every key, trail in @trails {
+    every sample in trail.samples {
+      if sample.period >= window.first {
+        sample.priority == priority_of(@hash(key), sample.period) and @is_chosen(key, sample.period)
+      }
     }
   }
 }
