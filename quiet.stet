@@ -10,10 +10,11 @@ pub module
 must only panic explicitly
 
 import ./estimate
+import ./history { Sighting, appearances, is_exact, knows_absences, with_sighting }
 import ./report
 import ./sampling { Sampler, priority_of, threshold_to_fit }
 import ./thinning
-import ./trail { Trail }
+import ./trail { Sample, Trail }
 
 pub type Finding<K> = report.Finding<K>
 pub type Periods = report.Periods
@@ -60,6 +61,7 @@ pub type Tracker<K: Key + Copy + Owned> {
   claim every sighting in @seen { @periods is some(window) and sighting.period <= window.last }
   claim every sighting in @seen { @seen.count(each => each == sighting) == 1 }
   claim every key, trail in @trails { is_exact(trail, key, @seen) }
+  claim every key, trail in @trails { knows_absences(trail, key, @seen) }
 
   // The window and the sampler are in step, and every sample is under the current threshold.
   claim if @periods is some(window) { window.count() <= @settings.window }
@@ -131,22 +133,57 @@ pub fn Tracker.observe(edit self, key: read K, period: Int) fails Late {
 
   window = @window_at(period)
   @periods = window
+  prove if (old self).is_faithful() { @is_faithful() }
+  is_sampled = @record(key, window)
+  if is_sampled and @sample_count > @settings.capacity { @make_room(window) }
+}
+
+// Counts the sighting if its key is followed, and samples it if it's chosen. Returns whether that
+// added a sample, which may be one too many.
+fn Tracker.record(edit self, key: read K, window: Periods) -> Bool {
+  proved require @periods == window
+
+  claim identical(@seen, with_sighting(old @seen, key, window.last))
+  claim identical(self, Tracker {
+    ..old self,
+    seen: @seen,
+    trails: @trails,
+    sample_count: @sample_count,
+  })
+
+  claim @sample_count == old @sample_count + if result { 1 } else { 0 }
+  claim if (old self).lacks_no_sample(window) { @lacks_no_sample(window) }
+  claim if (old self).has_no_stray_sample(window) { @has_no_stray_sample(window) }
+  claim if (old self).lacks_no_sample(window)
+      and (old @seen).has(Sighting { key, period: window.last }) {
+    identical(self, old self)
+  }
+
+  period = window.last
+  spec before = @seen
   @seen = proof_only(with_sighting(@seen, key, period))
+  proof history.trails_stay_right(@trails, before, key, period)
   threshold = @sampler.current_threshold(period)
   if edit @trails.get(key) is some(trail) {
-    if trail.last_seen == period { return }
+    if trail.last_seen == period { return false }
     priority = priority_of(@hash(key), period)
+    proof history.absence_ends(trail, key, before, period)
     trail.add(period, if priority < threshold { priority } else { none })
-    if priority >= threshold { return }
+    prove knows_absences(trail, key, @seen)
+    prove if (old self).has_no_stray_sample(window) {
+      (old self).are_chosen(key, trail.samples, window)
+    }
+
+    if priority >= threshold { return false }
   } else {
     // A repeat is turned away here too, since the threshold never rises within a period.
     priority = priority_of(@hash(key), period)
-    if priority >= threshold { return }
+    if priority >= threshold { return false }
     @trails[key] = Trail.new(period, priority)
   }
 
   @sample_count += 1
-  if @sample_count > @settings.capacity { @make_room(window) }
+  true
 }
 
 // Drops the expired samples, and lowers the rate if that's not enough. It visits every sample, so
@@ -173,7 +210,10 @@ fn Tracker.make_room(edit self, window: Periods) {
 pub fn Tracker.report(self, top: Size) -> Report<K> {
   claim result.periods == @periods and result.findings.size <= top
   claim every i in 1..result.findings.size {
-    result.findings[i - 1].guaranteed >= result.findings[i].guaranteed
+    result.findings[i - 1].ranks_as_high(
+      result.findings[i].guaranteed,
+      result.findings[i].longest_absence,
+    )
   }
 
   // The guaranteed count is never above the truth, and misses nothing since the key was followed.
@@ -183,6 +223,11 @@ pub fn Tracker.report(self, top: Size) -> Report<K> {
       and finding.guaranteed == appearances(@seen, finding.key, finding.followed_since)
   }
 
+  // The longest absence and the last sighting are the true ones too.
+  claim every finding in result.findings {
+    result.periods is some(window) and history.is_true(finding, @seen, window)
+  }
+
   // A key is listed once, and is counted from the first period of the window that was sampled.
   claim result.findings.all_distinct(finding => finding.key)
   claim if @is_faithful() {
@@ -190,13 +235,14 @@ pub fn Tracker.report(self, top: Size) -> Report<K> {
   }
 
   // A key that was sampled is only left out if the report is full of keys that rank as high.
-  claim if @is_faithful() {
+  claim if @is_faithful() and @periods is some(window) {
     every sighting in @seen {
       if @is_sampled(sighting.key, sighting.period) {
+        count = appearances(@seen, sighting.key, sighting.period)
+        absence = history.longest_absence(@seen, sighting.key, sighting.period, window.last)
         result.findings.any(finding => finding.key == sighting.key)
-          or (result.findings.size == top and every finding in result.findings {
-            finding.guaranteed >= appearances(@seen, sighting.key, sighting.period)
-          })
+          or (result.findings.size == top
+            and every finding in result.findings { finding.ranks_as_high(count, absence) })
       }
     }
   }
@@ -216,12 +262,9 @@ pub fn Tracker.report(self, top: Size) -> Report<K> {
   periods = @periods
     else return Report { periods: none, findings: [], is_rate_lowered: false, stretches: [] }
 
-  var findings = @findings(periods)
-  findings.sort_by(finding => (-finding.guaranteed, finding.longest_absence))
-  findings.truncate(top)
   Report {
     periods,
-    findings,
+    findings: report.best(@findings(periods), top),
     is_rate_lowered: @sampler.is_lowered(periods),
     stretches: @sampler.stretches(periods),
   }
@@ -232,11 +275,7 @@ fn Tracker.findings(self, window: Periods) -> List<Finding<K>> {
   proved require @periods == window
 
   claim result.all_distinct(finding => finding.key)
-  claim every finding in result {
-    finding.guaranteed <= appearances(@seen, finding.key, window.first)
-      and finding.guaranteed == appearances(@seen, finding.key, finding.followed_since)
-  }
-
+  claim every finding in result { history.is_true(finding, @seen, window) }
   claim if @is_faithful() {
     every finding in result { @is_first_sample(finding.key, finding.followed_since) }
   }
@@ -245,7 +284,8 @@ fn Tracker.findings(self, window: Periods) -> List<Finding<K>> {
     every sighting in @seen {
       if @is_sampled(sighting.key, sighting.period) {
         result.any(
-          finding => finding.key == sighting.key and finding.followed_since <= sighting.period
+          finding => finding.key == sighting.key
+            and history.does_justice(finding, @seen, sighting.period, window)
         )
       }
     }
@@ -259,7 +299,8 @@ fn Tracker.findings(self, window: Periods) -> List<Finding<K>> {
       every sighting in @seen {
         if @is_sampled(sighting.key, sighting.period) and not _rest.has(sighting.key) {
           findings.any(
-            finding => finding.key == sighting.key and finding.followed_since <= sighting.period
+            finding => finding.key == sighting.key
+              and history.does_justice(finding, @seen, sighting.period, window)
           )
         }
       }
@@ -276,9 +317,7 @@ fn Tracker.finding(self, key: read K, trail: Trail, window: Periods) -> Finding<
   proved require @periods == window and @trails.get(key) == trail
 
   claim if result is some(finding) {
-    finding.key == key
-      and finding.guaranteed <= appearances(@seen, key, window.first)
-      and finding.guaranteed == appearances(@seen, key, finding.followed_since)
+    finding.key == key and history.is_true(finding, @seen, window)
   }
 
   claim if @is_faithful() and result is some(finding) {
@@ -288,12 +327,13 @@ fn Tracker.finding(self, key: read K, trail: Trail, window: Periods) -> Finding<
   claim if @is_faithful() {
     every sighting in @seen {
       if sighting.key == key and @is_sampled(key, sighting.period) {
-        result is some(finding) and finding.followed_since <= sighting.period
+        result is some(finding) and history.does_justice(finding, @seen, sighting.period, window)
       }
     }
   }
 
   evidence = try trail.evidence(window)
+  proof history.last_absence(@seen, key, evidence.followed_since, trail.last_seen, window.last)
   rate = @sampler.rate_before(evidence.followed_since)
   Finding {
     key,
@@ -307,13 +347,6 @@ fn Tracker.finding(self, key: read K, trail: Trail, window: Periods) -> Finding<
 
 // The claims above are written in terms of these definitions, which are never compiled.
 
-data Sighting<K> { key: K, period: Int }
-
-spec fn with_sighting<K: Key + Copy>(seen: [Sighting<K>], key: K, period: Int) -> [Sighting<K>] {
-  sighting = Sighting { key, period }
-  if seen.has(sighting) { seen } else { seen + [sighting] }
-}
-
 pub spec fn Tracker.is_over(self, period: Int) -> Bool {
   @periods is some(window) and period < window.last
 }
@@ -323,24 +356,6 @@ pub spec fn Tracker.is_over(self, period: Int) -> Bool {
 pub spec fn Tracker.has_moved_on(self, before: Periods?, period: Int) -> Bool {
   first = max(before?.first else period, period - @settings.window + 1)
   @periods is some(window) and window.first == first and window.last == period
-}
-
-// The true number of periods in which the key has appeared, from this one onward.
-spec fn appearances<K: Key + Copy>(seen: [Sighting<K>], key: K, since: Int) -> Int {
-  seen.count(sighting => sighting.key == key and sighting.period >= since)
-}
-
-// The trail knows when its key last appeared, and its count is right from each of its samples.
-spec fn is_exact<K: Key + Copy>(trail: Trail, key: K, seen: [Sighting<K>]) -> Bool {
-  seen.has(Sighting { key, period: trail.last_seen })
-    and (every sighting in seen {
-      if sighting.key == key { sighting.period <= trail.last_seen }
-    })
-    and every sample in trail.samples {
-      seen.has(Sighting { key, period: sample.period })
-        and sample.period <= trail.last_seen
-        and trail.counted - sample.counted_before == appearances(seen, key, sample.period)
-    }
 }
 
 // Whether the pair's hash is within the rate that a report gives for its period.
@@ -379,11 +394,13 @@ spec fn Tracker.lacks_no_sample(self, window: Periods) -> Bool {
 }
 
 spec fn Tracker.has_no_stray_sample(self, window: Periods) -> Bool {
-  every key, trail in @trails {
-    every sample in trail.samples {
-      if sample.period >= window.first {
-        sample.priority == priority_of(@hash(key), sample.period) and @is_chosen(key, sample.period)
-      }
+  every key, trail in @trails { @are_chosen(key, trail.samples, window) }
+}
+
+spec fn Tracker.are_chosen(self, key: K, samples: [Sample], window: Periods) -> Bool {
+  every sample in samples {
+    if sample.period >= window.first {
+      sample.priority == priority_of(@hash(key), sample.period) and @is_chosen(key, sample.period)
     }
   }
 }

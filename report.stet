@@ -30,6 +30,31 @@ pub data Finding<K> {
 // About how many of the window's periods the key appeared in.
 pub fn Finding.estimated_total(self) -> F64 { F64(@guaranteed) + @estimated_missed }
 
+// Keeps the `top` findings with the highest guaranteed counts. In a tie, the steadier is first.
+pub fn best<K: Key>(take findings: List<Finding<K>>, top: Size) -> List<Finding<K>> {
+  proved require findings.all(finding => finding.guaranteed >= 0)
+
+  claim result.size == min((old findings).size, top)
+  claim every finding in result { (old findings).any(each => identical(each, finding)) }
+  claim if (old findings).all_distinct(finding => finding.key) {
+    result.all_distinct(finding => finding.key)
+  }
+
+  claim every i in 1..result.size {
+    result[i - 1].ranks_as_high(result[i].guaranteed, result[i].longest_absence)
+  }
+
+  claim every other in old findings {
+    result.any(finding => finding.key == other.key)
+      or (result.size == top
+        and result.all(finding => finding.ranks_as_high(other.guaranteed, other.longest_absence)))
+  }
+
+  findings.sort_by(finding => (-finding.guaranteed, finding.longest_absence))
+  findings.truncate(top)
+  findings
+}
+
 pub data Report<K> {
   // The window. It's none until the tracker has been given a period.
   periods: Periods?,
@@ -63,6 +88,11 @@ pub fn Report.chance_of_detection(self, appearances: Int) -> F64 {
 }
 
 // Claims about a report are written in terms of these definitions, which are never compiled.
+
+// Whether a key with this count and longest absence would be no better than the finding's.
+pub spec fn Finding.ranks_as_high(self, count: Int, longest_absence: Int) -> Bool {
+  @guaranteed > count or (@guaranteed == count and @longest_absence <= longest_absence)
+}
 
 // The stretches follow one another from the window's start to its end, with no gap or overlap.
 pub spec fn divides(stretches: [Stretch], window: Periods) -> Bool {

@@ -43,6 +43,19 @@ pub fn Trail.new(period: Int, priority: Priority) -> Trail {
 pub fn Trail.add(edit self, period: Int, sampled: Priority?) {
   proved require period > @last_seen
 
+  claim every sample in (old self).samples {
+    longest_from(@samples, sample.period)
+      == max(longest_from(old @samples, sample.period), period - old @last_seen - 1)
+  }
+
+  claim longest_from(@samples, period) == 0
+  claim every sample in old @samples { @holds(sample.period, sample.priority) }
+  claim if sampled is some(priority) { @holds(period, priority) }
+  claim every sample in @samples {
+    (old self).holds(sample.period, sample.priority)
+      or (sample.period == period and sampled == sample.priority)
+  }
+
   edit newest = @samples[@samples.size - 1]
   newest.longest_absence = max(newest.longest_absence, periods_between(@last_seen, period))
   if sampled is some(priority) {
@@ -80,7 +93,14 @@ pub fn Trail.thin(edit self, window_start: Int, threshold: Threshold) {
 
   // This is a new list so that a key doesn't keep the memory of samples that it no longer has.
   var kept = List<Sample>()
-  for sample in @samples {
+  for at, sample in @samples {
+    invariant every mark in kept {
+      longest_from(kept, mark.period) == longest_from(@samples[..at], mark.period)
+    }
+
+    invariant every mark in kept { at > 0 and mark.period <= @samples[at - 1].period }
+    invariant every mark in kept { mark.period <= kept[kept.size - 1].period }
+
     if sample.survives(window_start, threshold) {
       kept.push(sample)
     } else if edit kept.last() is some(previous) {
@@ -94,6 +114,12 @@ pub fn Trail.thin(edit self, window_start: Int, threshold: Threshold) {
 // Returns none if every sample is from before the window.
 pub fn Trail.evidence(self, window: Periods) -> Evidence? {
   proved require @last_seen <= window.last
+
+  claim if result is some(evidence) {
+    window.first <= evidence.followed_since <= @last_seen
+      and evidence.longest_absence
+        == max(longest_from(@samples, evidence.followed_since), window.last - @last_seen - 1)
+  }
 
   live = @samples[(try @samples.find_where(sample => sample.period >= window.first))..]
   first = live[0]
@@ -119,6 +145,21 @@ fn periods_between(earlier: Int, later: Int) -> u64 {
 
 // The claims above are written in terms of these definitions, which are never compiled.
 
+// The longest absence that the samples record, from this period onward.
+pub spec fn longest_from(samples: [Sample], since: Int) -> Int {
+  claim result >= 0
+  claim every sample in samples {
+    if sample.period >= since { sample.longest_absence <= result }
+  }
+
+  claim result == 0
+    or any sample in samples { sample.period >= since and sample.longest_absence == result }
+
+  last = samples.last() else return 0
+  earlier = longest_from(samples[..samples.size - 1], since)
+  if last.period >= since { max(earlier, Int(last.longest_absence)) } else { earlier }
+}
+
 // Two samples are the same but for the absence, which thinning may lengthen.
 pub spec fn is_same_mark(a: Sample, b: Sample) -> Bool {
   a.period == b.period and a.priority == b.priority and a.counted_before == b.counted_before
@@ -128,7 +169,7 @@ pub spec fn Trail.holds(self, period: Int, priority: Int) -> Bool {
   @samples.any(sample => sample.period == period and sample.priority == priority)
 }
 
-// The count is the same, no sample is made up, and none that survives is lost.
+// The count and the absences are the same, no sample is made up, and none that survives is lost.
 pub spec fn Trail.is_thinned_from(
   self,
   before: Trail,
@@ -139,6 +180,9 @@ pub spec fn Trail.is_thinned_from(
     and @counted == before.counted
     and @samples.all(sample => sample.survives(window_start, threshold))
     and @samples.all(sample => before.samples.any(earlier => is_same_mark(earlier, sample)))
+    and @samples.all(
+      sample => longest_from(@samples, sample.period) == longest_from(before.samples, sample.period)
+    )
     and every sample in before.samples {
       if sample.survives(window_start, threshold) { @holds(sample.period, sample.priority) }
     }
