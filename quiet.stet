@@ -12,7 +12,7 @@ must only panic explicitly
 import ./estimate
 import ./history { Sighting, appearances, is_exact, knows_absences, with_sighting }
 import ./report
-import ./sampling { Sampler, priority_of, threshold_to_fit }
+import ./sampling { Sampler, Threshold, priority_of, threshold_to_fit }
 import ./thinning
 import ./trail { Sample, Trail }
 
@@ -80,6 +80,11 @@ pub type Tracker<K: Key + Copy + Owned> {
   // Remembering the lowered rates takes at most one cut for each period of a window.
   claim @sampler.cuts.size <= @settings.window
 
+  // The hash and the requested rate stay as they were given.
+  claim every pub method {
+    identical(@hash, old @hash) and @sampler.requested == old @sampler.requested
+  }
+
   // The samples are always the ones that the rates call for. A new tracker starts out that way.
   claim every pub method {
     if (old self).is_faithful() { @is_faithful() }
@@ -89,7 +94,7 @@ pub type Tracker<K: Key + Copy + Owned> {
 pub fn Tracker.new(take hash: fn(K) -> u64, settings: Settings) -> Tracker<K> {
   claim result.seen.size == 0 and result.is_faithful()
   claim result.periods is none and result.sample_count == 0 and identical(result.settings, settings)
-  claim result.sampler.cuts.is_empty()
+  claim identical(result.hash, old hash) and result.sampler.cuts.is_empty()
   claim (sampling.rate_of(result.sampler.requested) - settings.rate).abs() <= 1e-15
 
   Tracker {
@@ -106,7 +111,7 @@ pub fn Tracker.new(take hash: fn(K) -> u64, settings: Settings) -> Tracker<K> {
 pub fn Tracker.advance(edit self, period: Int) fails Late {
   claim fails == (old self).is_over(period)
   claim if fails { identical(self, old self) } else { @has_moved_on(old @periods, period) }
-  claim identical(@seen, old @seen)
+  claim identical(self, Tracker { ..old self, periods: @periods })
 
   @periods = @window_at(period)
 }
@@ -131,6 +136,10 @@ pub fn Tracker.observe(edit self, key: read K, period: Int) fails Late {
     identical(self, old self)
   }
 
+  // Only a full tracker lowers the rate, and no further than it has to. The 1 is this sighting.
+  claim identical(@sampler, old @sampler)
+    or (old @sample_count >= @settings.capacity and @was_lowered_to_fit(old self, 1))
+
   window = @window_at(period)
   @periods = window
   prove if (old self).is_faithful() { @is_faithful() }
@@ -152,6 +161,11 @@ fn Tracker.record(edit self, key: read K, window: Periods) -> Bool {
   })
 
   claim @sample_count == old @sample_count + if result { 1 } else { 0 }
+  claim every threshold: Threshold {
+    thinning.survivor_count(@trails, window.first, threshold)
+      <= thinning.survivor_count(old @trails, window.first, threshold) + 1
+  }
+
   claim if (old self).lacks_no_sample(window) { @lacks_no_sample(window) }
   claim if (old self).has_no_stray_sample(window) { @has_no_stray_sample(window) }
   claim if (old self).lacks_no_sample(window)
@@ -194,6 +208,7 @@ fn Tracker.make_room(edit self, window: Periods) {
   claim if (old self).is_faithful() { @is_faithful() }
   claim identical(@seen, old @seen) and identical(@settings, old @settings)
   claim @periods == old @periods and @sample_count <= @settings.capacity
+  claim identical(@sampler, old @sampler) or @was_lowered_to_fit(old self, 0)
 
   target = @settings.capacity - @settings.capacity / 4
   priorities = thinning.live_priorities(@trails, window.first)
@@ -356,6 +371,19 @@ pub spec fn Tracker.is_over(self, period: Int) -> Bool {
 pub spec fn Tracker.has_moved_on(self, before: Periods?, period: Int) -> Bool {
   first = max(before?.first else period, period - @settings.window + 1)
   @periods is some(window) and window.first == first and window.last == period
+}
+
+// The window's thresholds were capped at the current one. Had that been any higher, the live
+// samples from before and the added ones would have taken over three quarters of the capacity.
+pub spec fn Tracker.was_lowered_to_fit(self, before: Tracker<K>, added: Int) -> Bool {
+  window = @periods else return false
+  threshold = @sampler.current_threshold(window.last)
+  threshold < @sampler.requested
+    and thinning.survivor_count(before.trails, window.first, threshold + 1) + added
+      > (3 * @settings.capacity).ceil_div(4)
+    and every period in window.first..=window.last {
+      @sampler.threshold_in(period) == min(before.sampler.threshold_in(period), threshold)
+    }
 }
 
 // Whether the pair's hash is within the rate that a report gives for its period.

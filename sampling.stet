@@ -43,11 +43,13 @@ pub fn threshold_to_fit(
   proved require priorities.size > room and priorities.all(priority => priority < limit)
 
   claim result < limit and (old priorities).count(priority => priority < result) <= room
+  claim (old priorities).count(priority => priority <= result) > room
 
   spec all = priorities
   var low: Threshold = 0, high = limit, passed = 0
   while high - low > 1 {
     invariant low < high <= limit and 0 <= passed <= room
+    invariant passed + priorities.size > room
     invariant priorities.all(priority => low <= priority < high)
     invariant every bound in low..=high {
       all.count(priority => priority < bound)

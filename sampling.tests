@@ -1,4 +1,3 @@
-// The claims say that no more than `room` get through. This says that no room is wasted.
 test "the threshold that fits is the first priority that doesn't" (priorities: List<Priority>) {
   for room in 0..priorities.size {
     expect threshold_to_fit(priorities, room, priority_count) == priorities.sorted()[room]

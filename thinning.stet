@@ -70,7 +70,7 @@ pub spec fn held_count<K: Key>(trails: Map<K, Trail>) -> Int {
   trails.values().sum(trail => trail.samples.size)
 }
 
-spec fn survivor_count<K: Key>(
+pub spec fn survivor_count<K: Key>(
   trails: Map<K, Trail>,
   window_start: Int,
   threshold: Threshold,
