@@ -70,6 +70,9 @@ pub type Tracker<K: Key + Copy + Owned> {
     every _, trail in @trails { trail.is_below(@sampler.current_threshold(window.last)) }
   }
 
+  // A rate of 1 asks for every pair.
+  claim if @settings.rate == 1.0 { @sampler.requested == sampling.priority_count }
+
   // The capacity holds. A new tracker starts within it.
   claim @sample_count == thinning.held_count(@trails)
   claim every pub method {
@@ -260,6 +263,20 @@ pub fn Tracker.report(self, top: Size) -> Report<K> {
             and every finding in result.findings { finding.ranks_as_high(count, absence) })
       }
     }
+  }
+
+  // Whatever the hash, a user who asked for everything loses nothing without being told.
+  claim if @is_faithful()
+      and @settings.rate == 1.0
+      and not result.is_rate_lowered
+      and @periods is some(window) {
+    result.findings.all(
+      finding => finding.guaranteed == appearances(@seen, finding.key, window.first)
+    )
+      and (result.findings.size == top or every sighting in @seen {
+        sighting.period < window.first
+          or result.findings.any(finding => finding.key == sighting.key)
+      })
   }
 
   // The rates are the sampler's, for each period of the window, and the lowest comes first.

@@ -4,7 +4,7 @@ import splitmix
 import ./report { Periods, Stretch, divides, rates_rise }
 
 // Priorities have 53 bits, so that a threshold converts to a float exactly.
-const priority_count = 1 << 53
+pub const priority_count = 1 << 53
 
 pub type Priority = Int where 0 <= it < priority_count
 pub type Threshold = Int where 0 <= it <= priority_count
@@ -21,6 +21,7 @@ pub fn priority_of(key_hash: u64, period: Int) -> Priority {
 fn threshold_for(rate: Rate) -> Threshold {
   claim never panics
   claim (rate_of(result) - rate).abs() <= 1e-15
+  claim if rate == 1.0 { result == priority_count }
 
   (rate * F64(priority_count)).ceil().to_int(0, priority_count) else panic("a rate is at most 1")
 }
@@ -91,6 +92,7 @@ pub type Sampler { pub readonly requested: Threshold, pub readonly cuts: List<Cu
 
 pub fn Sampler.new(rate: Rate) -> Sampler {
   claim result.cuts.is_empty() and (rate_of(result.requested) - rate).abs() <= 1e-15
+  claim if rate == 1.0 { result.requested == priority_count }
 
   Sampler { requested: threshold_for(rate) }
 }
