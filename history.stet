@@ -119,18 +119,26 @@ pub proof fn trails_stay_right<K: Key + Copy>(
   }
 }
 
-// When a key returns, the periods that it was away for are one more absence.
-pub proof fn absence_ends<K: Key + Copy>(trail: Trail, key: K, seen: [Sighting<K>], period: Int) {
-  require is_exact(trail, key, seen)
-    and knows_absences(trail, key, seen)
-    and trail.last_seen < period
+// When a key returns, that's one more appearance, and the periods that it was away are an absence.
+pub proof fn key_returns<K: Key + Copy>(
+  before: Trail,
+  after: Trail,
+  key: K,
+  seen: [Sighting<K>],
+  period: Int,
+) {
+  require is_exact(before, key, seen) and knows_absences(before, key, seen)
+  require before.last_seen < period and after.is_extended_from(before, period)
 
-  claim every sample in trail.samples {
+  claim is_exact(after, key, with_sighting(seen, key, period))
+  claim knows_absences(after, key, with_sighting(seen, key, period))
+
+  prove every sample in before.samples {
     longest_absence(with_sighting(seen, key, period), key, sample.period, period)
-      == max(longest_from(trail.samples, sample.period), period - trail.last_seen - 1)
+      == max(longest_from(before.samples, sample.period), period - before.last_seen - 1)
   } by {
     past_absences_stay(seen, key, period, key, sample.period, period)
-    last_absence(seen, key, sample.period, trail.last_seen, period)
+    last_absence(seen, key, sample.period, before.last_seen, period)
   }
 }
 

@@ -184,9 +184,9 @@ fn Tracker.record(edit self, key: read K, window: Periods) -> Bool {
   if edit @trails.get(key) is some(trail) {
     if trail.last_seen == period { return false }
     priority = priority_of(@hash(key), period)
-    proof history.absence_ends(trail, key, before, period)
+    spec earlier = trail
     trail.add(period, if priority < threshold { priority } else { none })
-    prove knows_absences(trail, key, @seen)
+    proof history.key_returns(earlier, trail, key, before, period)
     prove if (old self).has_no_stray_sample(window) {
       (old self).are_chosen(key, trail.samples, window)
     }

@@ -43,17 +43,19 @@ pub fn Trail.new(period: Int, priority: Priority) -> Trail {
 pub fn Trail.add(edit self, period: Int, sampled: Priority?) {
   proved require period > @last_seen
 
-  claim every sample in (old self).samples {
-    longest_from(@samples, sample.period)
-      == max(longest_from(old @samples, sample.period), period - old @last_seen - 1)
-  }
-
-  claim longest_from(@samples, period) == 0
+  claim @is_extended_from(old self, period)
   claim every sample in old @samples { @holds(sample.period, sample.priority) }
   claim if sampled is some(priority) { @holds(period, priority) }
   claim every sample in @samples {
     (old self).holds(sample.period, sample.priority)
       or (sample.period == period and sampled == sample.priority)
+  }
+
+  claim every window_start: Int {
+    every threshold: Threshold {
+      @survivor_count(window_start, threshold)
+        <= (old self).survivor_count(window_start, threshold) + 1
+    }
   }
 
   edit newest = @samples[@samples.size - 1]
@@ -167,6 +169,19 @@ pub spec fn is_same_mark(a: Sample, b: Sample) -> Bool {
 
 pub spec fn Trail.holds(self, period: Int, priority: Int) -> Bool {
   @samples.any(sample => sample.period == period and sample.priority == priority)
+}
+
+// One more period is counted, and each earlier sample has one more absence after it.
+pub spec fn Trail.is_extended_from(self, before: Trail, period: Int) -> Bool {
+  @last_seen == period and @counted == before.counted + 1 and every sample in @samples {
+    if sample.period == period {
+      sample.counted_before == before.counted and longest_from(@samples, period) == 0
+    } else {
+      before.samples.any(earlier => is_same_mark(earlier, sample))
+        and longest_from(@samples, sample.period)
+          == max(longest_from(before.samples, sample.period), period - before.last_seen - 1)
+    }
+  }
 }
 
 // The count and the absences are the same, no sample is made up, and none that survives is lost.
