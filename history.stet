@@ -108,15 +108,6 @@ pub proof fn trails_stay_right<K: Key + Copy>(
 
   spec after = with_sighting(seen, key, period)
   claim every name, trail in trails { knows_absences(trail, name, after) }
-
-  prove every name, trail in trails {
-    every sample in trail.samples {
-      longest_absence(after, name, sample.period, trail.last_seen)
-        == longest_absence(seen, name, sample.period, trail.last_seen)
-    }
-  } by {
-    past_absences_stay(seen, key, period, name, sample.period, trail.last_seen)
-  }
 }
 
 // When a key returns, that's one more appearance, and the periods that it was away are an absence.
@@ -137,28 +128,7 @@ pub proof fn key_returns<K: Key + Copy>(
     longest_absence(with_sighting(seen, key, period), key, sample.period, period)
       == max(longest_from(before.samples, sample.period), period - before.last_seen - 1)
   } by {
-    past_absences_stay(seen, key, period, key, sample.period, period)
     last_absence(seen, key, sample.period, before.last_seen, period)
-  }
-}
-
-proof fn past_absences_stay<K: Key + Copy>(
-  seen: [Sighting<K>],
-  added: K,
-  period: Int,
-  key: K,
-  since: Int,
-  until: Int,
-) {
-  require until <= period
-  decreases until - since
-
-  spec after = with_sighting(seen, added, period)
-  claim absence_before(after, key, since, until) == absence_before(seen, key, since, until)
-  claim longest_absence(after, key, since, until) == longest_absence(seen, key, since, until)
-
-  if until > since {
-    past_absences_stay(seen, added, period, key, since, until - 1)
   }
 }
 

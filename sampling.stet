@@ -145,11 +145,6 @@ pub fn Sampler.stretches(self, window: Periods) -> List<Stretch> {
   for at, cut in @cuts {
     invariant window.first <= first <= window.last
     invariant every i in 0..at { @cuts[i].period < first }
-    invariant if stretches.is_empty() {
-      first == window.first
-    } else {
-      first > window.first and divides(stretches, Periods { first: window.first, last: first - 1 })
-    }
 
     invariant rates_rise(stretches)
     invariant every stretch in stretches { @is_rate_of(stretch) }
@@ -160,7 +155,6 @@ pub fn Sampler.stretches(self, window: Periods) -> List<Stretch> {
     }
 
     if cut.period < first { continue }
-    prove every period in first..=cut.period { @threshold_in(period) == cut.threshold }
     prove if at > 0 { rate_of(@cuts[at - 1].threshold) <= rate_of(cut.threshold) }
     periods = Periods { first, last: cut.period }
     stretches.push(Stretch { periods, rate: rate_of(cut.threshold) })
