@@ -208,7 +208,8 @@ fn Tracker.record(edit self, key: read K, window: Periods) -> Bool {
 fn Tracker.make_room(edit self, window: Periods) {
   proved require @periods == window
 
-  claim if (old self).is_faithful() { @is_faithful() }
+  claim if (old self).lacks_no_sample(window) { @lacks_no_sample(window) }
+  claim if (old self).has_no_stray_sample(window) { @has_no_stray_sample(window) }
   claim identical(@seen, old @seen) and identical(@settings, old @settings)
   claim @periods == old @periods and @sample_count <= @settings.capacity
   claim identical(@sampler, old @sampler) or @was_lowered_to_fit(old self, 0)
@@ -219,6 +220,11 @@ fn Tracker.make_room(edit self, window: Periods) {
   if priorities.size > target {
     threshold = threshold_to_fit(priorities, target, @sampler.current_threshold(window.last))
     @sampler.lower(window, threshold)
+  }
+
+  // Whether or not the rate was lowered, the samples that survive are those that are still chosen.
+  prove every period in window.first..=window.last {
+    @sampler.threshold_in(period) == min((old @sampler).threshold_in(period), threshold)
   }
 
   @sample_count = thinning.thin_trails(edit @trails, window.first, threshold)

@@ -44,6 +44,7 @@ pub fn Trail.add(edit self, period: Int, sampled: Priority?) {
   proved require period > @last_seen
 
   claim @is_extended_from(old self, period)
+  claim @samples.size == old @samples.size + if sampled is none { 0 } else { 1 }
   claim every sample in old @samples { @holds(sample.period, sample.priority) }
   claim if sampled is some(priority) { @holds(period, priority) }
   claim every sample in @samples {
