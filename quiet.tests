@@ -170,3 +170,9 @@ test "the rate can be lowered in the last period of all" {
   flood(edit tracker, Int.max_value(), 100)
   expect tracker.report(0).stretches.size == 1
 }
+
+test "a window or a capacity is at least 1, and a rate is above 0 and at most 1" {
+  expect Positive.of(1) == 1 and Positive.of(each(0, -1)) is none
+  expect Rate.of(1.0) == 1.0 and Rate.of(F64.smallest_normal()) is not none
+  expect Rate.of(each(0.0, -0.5, 1.0 + F64.epsilon(), 0.0 / 0.0)) is none
+}

@@ -1,3 +1,6 @@
+import sim
+import tasks
+
 fn stretch(first: Int, last: Int, rate: F64) -> Stretch {
   Stretch { periods: Periods { first, last }, rate }
 }
@@ -31,4 +34,9 @@ test "there's no chance without an appearance, a window or a rate" {
 
 test "a tiny rate still gives a chance" {
   expect (chance([stretch(1, 9, 1e-18)], 3) / 3e-18).is_near(1.0, 1e-12)
+}
+
+test "a negative number of appearances is the caller's mistake, and gets no answer" {
+  sim.allow_panics(1)
+  expect tasks.isolated(() => chance([stretch(1, 9, 0.5)], -1)) fails tasks.StopReport { .. }
 }
