@@ -74,18 +74,55 @@ A sighting takes constant time on average, and a report looks at every followed 
 and the default capacity, bench/main.stet measured under 100 ns a sighting and about 5 ms a report.
 
 ## What's proved
+These hold after any series of calls, and compare the tracker with a record of every sighting.
+
+**Counts**
 - Repeating a key within one period leaves the whole tracker as it was, whatever came in between.
 - A reported key's guaranteed count is never above the number of the window's periods in which it
   appeared, and is exactly the number since `followed_since`.
-- Findings are in order of guaranteed count.
+- Its `longest_absence` and `last_seen` are the true ones, and `followed_since` is its first period
+  in the window that was sampled at the reported rates.
+
+**Which keys are reported**
+- Every key that was sampled in the window is listed, unless the report already has `top` keys that
+  all rank at least as high. No other key is listed, and none is listed twice.
+- Findings are in order of guaranteed count, and then of shortest longest absence.
+- With a rate of 1, unless the report says that the rate was lowered, each count is the true one for
+  the whole window, and only `top` can keep a key out.
+
+**Rates**
+- The stretches cover the window with no gap or overlap, and their rates never fall.
+- A stretch's rate is the one that was used: in its periods, the tracker holds a sample of just the
+  sightings whose hashes come under that rate.
+- `is_rate_lowered` is true exactly when some period of the window was sampled at less than the
+  requested rate. The rate that stands for the requested one is within 1e-15 of it.
+- The rate is only lowered when the tracker is full, and no further than it takes to fit the live
+  samples in three quarters of the capacity.
+
+**The window and memory**
 - The window moves as described, and a period is refused exactly when it's before the current one.
-- After each call, the tracker holds no more samples than its capacity.
+  A refusal changes nothing.
+- After each call, the tracker holds no more samples than its capacity, and remembers no more
+  lowered rates than `window`.
 - No stream makes the tracker panic, short of overflowing a 64-bit count of sightings or samples.
 
-The proofs are checked for keys of Int and Text, and suppose that the hash function returns.
+### Where the proofs stop
+- They're checked for keys of Int and Text, with this project's hash functions, and suppose that the
+  hash function returns and that Stet's standard library keeps its claims.
+- They take "sampled" to mean that a 53-bit number made from the hash and the period is under a
+  whole-number threshold. That this number looks random, and that a threshold turns into its rate
+  with no rounding, are only tested.
+- They count samples and rates, and not bytes. Memory and speed were measured by hand.
 
 ## What's only tested
-Which keys are reported, their longest absences and estimates, the order of ties and the reported
-rates are compared with a model that keeps every sighting. The chance of detection and the accuracy
-of the estimates are measured on thousands of keys. The ranges of the settings and of a call's
-arguments are checked at run time, unless the caller's compiler proves them.
+- `chance_of_detection` is compared with a plain product of the rates, and measured on thousands of
+  keys. The rates that it starts from are proved, but its arithmetic isn't.
+- The estimates are compared with a model that keeps every sighting, and their accuracy is measured
+  on those same keys.
+- The order of keys that tie on both count and absence is compared with the model too.
+
+The model also checks each finding, each rate and `sample_count`. It's given repeats, late sightings
+and negative periods, and runs at both ends of the Ints.
+
+## What's checked at run time
+The ranges of the settings and of a call's arguments, unless the caller's compiler proves them.

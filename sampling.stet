@@ -145,7 +145,6 @@ pub fn Sampler.stretches(self, window: Periods) -> List<Stretch> {
   for at, cut in @cuts {
     invariant window.first <= first <= window.last
     invariant every i in 0..at { @cuts[i].period < first }
-
     invariant rates_rise(stretches)
     invariant every stretch in stretches { @is_rate_of(stretch) }
     invariant if stretches.last() is some(stretch) {
