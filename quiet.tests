@@ -138,6 +138,19 @@ test "a flood lowers the rate, which recovers in the next period" {
   expect not tracker.report(0).is_rate_lowered
 }
 
+test "a fault on every other night is estimated as well, whichever night a flood falls on" {
+  flood_night = each(14, 15)
+  var tracker = Tracker<Text>.new(hash_text, Settings { window: 30, capacity: 400 })
+  for night in 0..30 {
+    if night % 2 == 1 { tracker.observe("backup", night) }
+    if night == flood_night { flood(edit tracker, night, 20_000) }
+  }
+
+  backup = tracker.report(1).findings[0]
+  expect backup.key == "backup" and backup.followed_since > flood_night
+  expect backup.estimated_total().is_near(15.0, 1.5)
+}
+
 test "expired samples make room without lowering the rate" {
   var tracker = Tracker<Text>.new(hash_text, Settings { window: 3, capacity: 100 })
   for period in 0..50 {
