@@ -160,6 +160,16 @@ fn expect_agreement(tracker: Tracker<Int>, model: Model) {
     F64(finding.guaranteed) <= finding.estimated_total() <= F64(model.periods().count())
   })
 
+  // A period that was sampled in full can't have hidden a key.
+  for finding in report.findings {
+    earlier = List.filled_by(
+      finding.followed_since - model.periods().first,
+      at => model.periods().first + at,
+    )
+
+    expect finding.estimated_missed <= F64(earlier.count(period => model.rate(period) < 1.0))
+  }
+
   expect tracker.report(2).findings == report.findings.first_items(2)
 }
 
