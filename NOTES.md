@@ -21,6 +21,8 @@
 ## Other rules
 - The rate may be lowered once the window's samples take over three quarters of the capacity, and
   never sooner.
+- A key's estimate uses the rate from when it would have last appeared before it was followed, going
+  by the longest absence that it has come back from. Periods with a rate of 1 add nothing to it.
 - `sample_count` includes expired samples, which are dropped only when their room is needed.
 - Beside its samples, a tracker keeps 16 bytes for at most each period of the window, to remember the
   lowered rates.

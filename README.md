@@ -117,8 +117,8 @@ These hold after any series of calls, and compare the tracker with a record of e
 ## What's only tested
 - `chance_of_detection` is compared with a plain product of the rates, and measured on thousands of
   keys. The rates that it starts from are proved, but its arithmetic isn't.
-- The estimates are compared with a model that keeps every sighting, and their accuracy is measured
-  on those same keys.
+- The estimates are compared with a model that keeps every sighting. Their accuracy is measured on
+  those same keys, and on faults that keep a schedule of up to a week while the rate falls and recovers.
 - The order of keys that tie on both count and absence is compared with the model too.
 
 The model also checks each finding, each rate and `sample_count`. It's given repeats, late sightings

@@ -372,11 +372,10 @@ fn Tracker.finding(self, key: read K, trail: Trail, window: Periods) -> Finding<
 
   evidence = try trail.evidence(window)
   proof history.last_absence(@seen, key, evidence.followed_since, trail.last_seen, window.last)
-  rate = @sampler.rate_before(evidence.followed_since)
   Finding {
     key,
     guaranteed: evidence.periods,
-    estimated_missed: estimate.missed_periods(evidence, window, rate),
+    estimated_missed: estimate.missed_periods(evidence, window, @sampler),
     followed_since: evidence.followed_since,
     last_seen: evidence.last_seen,
     longest_absence: evidence.longest_absence,

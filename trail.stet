@@ -33,7 +33,13 @@ pub type Trail {
   }
 
 // What's known of a key from its first sample in the window onward.
-pub data Evidence { followed_since: Int, last_seen: Int, periods: Int, longest_absence: Int }
+pub data Evidence {
+  followed_since: Int,
+  last_seen: Int,
+  periods: Int,
+  longest_gap: Int,  // The longest absence that the key has come back from.
+  longest_absence: Int,
+}
 
 pub fn Trail.new(period: Int, priority: Priority) -> Trail {
   Trail { samples: [Sample { period, priority, counted_before: 0 }], last_seen: period, counted: 1 }
@@ -120,24 +126,24 @@ pub fn Trail.evidence(self, window: Periods) -> Evidence? {
 
   claim if result is some(evidence) {
     window.first <= evidence.followed_since <= @last_seen
-      and evidence.longest_absence
-        == max(longest_from(@samples, evidence.followed_since), window.last - @last_seen - 1)
+      and evidence.longest_gap == longest_from(@samples, evidence.followed_since)
+      and evidence.longest_absence == max(evidence.longest_gap, window.last - @last_seen - 1)
   }
 
   live = @samples[(try @samples.find_where(sample => sample.period >= window.first))..]
   first = live[0]
 
-  // The current period isn't over, so it doesn't lengthen the absence that's still going on.
-  var longest_absence = periods_between(@last_seen, window.last)
-  for sample in live {
-    longest_absence = max(longest_absence, sample.longest_absence)
-  }
+  var longest_gap: u64 = 0
+  for sample in live { longest_gap = max(longest_gap, sample.longest_absence) }
 
+  // The current period isn't over, so it doesn't lengthen the absence that's still going on.
+  ongoing_absence = periods_between(@last_seen, window.last)
   Evidence {
     followed_since: first.period,
     last_seen: @last_seen,
     periods: @counted - first.counted_before,
-    longest_absence: Int(longest_absence),
+    longest_gap: Int(longest_gap),
+    longest_absence: Int(max(longest_gap, ongoing_absence)),
   }
 }
 

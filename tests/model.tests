@@ -96,10 +96,23 @@ fn Model.longest_absence(self, key: Int, since: Int) -> Int {
 
 fn Model.estimate(self, followed: [Int]) -> F64 {
   since = followed[0]
-  if since == @periods().first { return 0.0 }
-  rate = @rate(since - 1)
+  var longest_step = 1
+  for i in 1..followed.size {
+    longest_step = max(longest_step, followed[i] - followed[i - 1])
+  }
+
+  rate = @rate(since - min(longest_step, since - @periods().first))
   pace = F64(followed.size - 1) / F64(@now - since + 1)
-  min(pace * F64(since - @periods().first), (1.0 - rate) / rate)
+  min(pace * F64(@partly_sampled_before(since)), (1.0 - rate) / rate)
+}
+
+fn Model.partly_sampled_before(self, until: Int) -> Int {
+  var count = 0
+  for period in @periods().first..until {
+    if @rate(period) < 1.0 { count += 1 }
+  }
+
+  count
 }
 
 fn Model.finding(self, key: Int) -> Finding<Int>? {
@@ -161,14 +174,9 @@ fn expect_agreement(tracker: Tracker<Int>, model: Model) {
   })
 
   // A period that was sampled in full can't have hidden a key.
-  for finding in report.findings {
-    earlier = List.filled_by(
-      finding.followed_since - model.periods().first,
-      at => model.periods().first + at,
-    )
-
-    expect finding.estimated_missed <= F64(earlier.count(period => model.rate(period) < 1.0))
-  }
+  expect report.findings.all(finding => {
+    finding.estimated_missed <= F64(model.partly_sampled_before(finding.followed_since))
+  })
 
   expect tracker.report(2).findings == report.findings.first_items(2)
 }
