@@ -13,3 +13,28 @@ test "the lines of a log can be passed as they are" {
   expect tracker.report(10).findings.map(finding => (finding.key, finding.guaranteed))
     == [("backup failed", 2), ("timeout", 1)]
 }
+
+fn hash_bytes(key: [u8]) -> u64 { xxh.xxh64(key) }
+
+fn counts<K: Key + Copy + Owned>(tracker: Tracker<K>) -> List<(K, Int)> {
+  tracker.report(10).findings.map(finding => (finding.key, finding.guaranteed))
+}
+
+test "a text is the same key whether it's owned or borrowed" (key: Text) {
+  var tracker = Tracker<Text>.new(hash_text, Settings { window: 30 })
+  line = "error: {key}"
+  borrowed = line.trim_prefix("error: ")
+  tracker.observe(key, 1)
+  tracker.observe(borrowed, 1)
+  tracker.observe(borrowed, 2)
+  expect counts(tracker) == [(key, 2)]
+}
+
+test "bytes are the same key whether they're a list or a slice" (key: List<u8>) {
+  var tracker = Tracker<List<u8>>.new(hash_bytes, Settings { window: 30 })
+  packet = concat(["head", key])
+  tracker.observe(key, 1)
+  tracker.observe(packet[4..], 1)
+  tracker.observe(packet[4..], 2)
+  expect counts(tracker) == [(key, 2)]
+}
