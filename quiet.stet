@@ -129,7 +129,7 @@ fn Tracker.window_at(self, period: Int) -> Periods fails Late {
 }
 
 // Records that the key appeared in this period, which becomes the current one.
-pub fn Tracker.observe(edit self, key: read K, period: Int) fails Late {
+pub fn Tracker.observe(edit self, key: K, period: Int) fails Late {
   claim fails == (old self).is_over(period)
   claim if fails { identical(self, old self) } else { @has_moved_on(old @periods, period) }
   claim if succeeds { identical(@seen, with_sighting(old @seen, key, period)) }
@@ -152,7 +152,7 @@ pub fn Tracker.observe(edit self, key: read K, period: Int) fails Late {
 
 // Counts the sighting if its key is followed, and samples it if it's chosen. Returns whether that
 // added a sample, which may be one too many.
-fn Tracker.record(edit self, key: read K, window: Periods) -> Bool {
+fn Tracker.record(edit self, key: K, window: Periods) -> Bool {
   proved require @periods == window
 
   claim identical(@seen, with_sighting(old @seen, key, window.last))
@@ -351,7 +351,7 @@ fn Tracker.findings(self, window: Periods) -> List<Finding<K>> {
 }
 
 // Returns none if all the key's samples have expired.
-fn Tracker.finding(self, key: read K, trail: Trail, window: Periods) -> Finding<K>? {
+fn Tracker.finding(self, key: K, trail: Trail, window: Periods) -> Finding<K>? {
   proved require @periods == window and @trails.get(key) == trail
 
   claim if result is some(finding) {
