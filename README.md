@@ -52,14 +52,14 @@ is exact.
 | Setting | Meaning |
 |-|-|
 | `window` | How many periods a report covers, ending with the current one. At least 1. It never reaches back before the first period that the tracker was given. |
-| `capacity` | The most samples to hold, 100,000 by default. At least 1. Allow about 250 bytes for each, plus what its key owns. `tracker.sample_count` says how many are held. |
+| `capacity` | The most samples to hold, 100,000 by default. At least 1. To be sure that the rate isn't lowered, give it 4/3 of the samples in a window. Allow about 250 bytes for each, plus what its key owns. `tracker.sample_count` says how many are held. |
 | `rate` | The share of pairs to sample while there's room: above 0 and at most 1, which is the default. |
 
 | In a finding | Meaning |
 |-|-|
 | `key`, `guaranteed` | The key appeared in at least this many of the window's periods. |
 | `followed_since`, `last_seen` | Its first sampled period in the window, from which the count is exact, and its latest period. |
-| `estimated_missed` | About how many periods it appeared in before it was followed. That's what it would have had at its own pace, up to the (1 - rate) / rate that sampling misses on average. It leans low, and is 0 for a key that was counted once. |
+| `estimated_missed` | About how many periods it appeared in before it was followed. That's what it would have had at its own pace, up to the (1 - rate) / rate that sampling misses on average. It's 0 for a key that was counted once. It leans low for a key that was there all along, but at a low rate it can be far too high for a new key, which looks the same. |
 | `estimated_total()` | `guaranteed` plus `estimated_missed`. |
 | `longest_absence` | The most finished periods in a row without it since it was followed, including those since it was last seen. |
 
@@ -68,7 +68,7 @@ is exact.
 | `findings`, `periods` | The keys, and the window, which is none until the first period. |
 | `is_rate_lowered` | Whether memory forced the rate down anywhere in the window. |
 | `stretches` | The rate at which each run of periods was sampled. |
-| `chance_of_detection(n)` | The chance that a key which appeared in n periods is being followed, if those had the lowest rates. Such a key may still rank below `top`. It supposes that the hashes look random. |
+| `chance_of_detection(n)` | The chance that a key which appeared in n periods is being followed, if those had the lowest rates. Such a key may still rank below `top`. It supposes that the hashes look random. With a tiny capacity it runs high: on average by about 2% at 100, 12% at 20 and over half at 4. |
 
 A sighting takes constant time on average, and a report looks at every followed key. With Int keys
 and the default capacity, bench/main.stet measured under 100 ns a sighting and about 5 ms a report.
