@@ -1,12 +1,6 @@
 # Notes
 
 ## Open questions
-- **Should a sighting from an earlier period be accepted?** The spec is silent. It's refused, and
-  changes nothing: counts alone can't tell a late sighting from a repeat, and counting a repeat would
-  break the first two rules. So one period number that's wrongly far in the future expires all the
-  evidence, and gets every correct number refused after it.
-- **How old is "old evidence"?** The caller chooses a window, in periods, that ends with the current one.
-- **Does the current period count as an absence?** No. It isn't over, and tonight's fault may still come.
 - **Should a flood of new keys be able to push out a key with a long record?** It can. One rate is
   forced on the whole window, so 5 million one-off keys in a night lose over half of the faults that had
   come on all 30 nights, and the report states that chance. Sparing the keys with high counts would
@@ -14,14 +8,6 @@
 - **Should a tiny capacity be allowed?** Any from 1 is. But the lowered rate is read off the samples that
   fit, and with few of them the stated chance runs high, against rule 6: by about 2% with a capacity of
   100, and threefold with 1. The alternatives are a minimum capacity, or a margin on the chance.
-- **Should a new key get an estimate?** It does. If the rate was low until it began, it can't be told
-  from an old key that was missed, so a key of two nights can be estimated at 16 of 30. The ranking
-  ignores estimates. The alternative is to estimate nothing until a key has a longer record.
-- **Does the time before a key was followed count as an absence?** No, even where the rate was 1. So a
-  burst on the last four nights ranks above a weekly fault that also has four. Counting that time would
-  put the weekly one first, and give every new fault a long absence.
-- **May the rate be lowered for a stream that would just fit?** Yes, once it takes over three quarters
-  of the capacity. Using all of it would need a way to drop expired samples without visiting the rest.
 
 ## Rules that must always hold
 1. Repeating a key within one period never changes the summary.
@@ -34,8 +20,14 @@
    detection.
 
 ## Other rules
+- A sighting from an earlier period is refused, since counts alone can't tell it from a repeat.
+- The caller chooses how old evidence may be, as a window of periods that ends with the current one.
+- Neither the current period nor the time before a key was followed is an absence. So a burst on the
+  last four nights ranks above a weekly fault that also has four.
 - The rate may be lowered once the window's samples take over three quarters of the capacity, and
   never sooner.
+- A new key gets an estimate like any other, since it can't be told from an old key that was missed.
+  The ranking ignores estimates.
 - A key's estimate uses the rate from when it would have last appeared before it was followed, going
   by the longest absence that it has come back from. Periods with a rate of 1 add nothing to it.
 - `sample_count` includes expired samples, which are dropped only when their room is needed.
