@@ -23,6 +23,7 @@ pub type Report<K> = report.Report<K>
 pub type Stretch = report.Stretch
 
 pub type Positive = Int where it >= 1
+pub type Distance = Int where it >= 0
 
 pub data Settings {
   // How many periods a report covers, including the current one.
@@ -33,6 +34,9 @@ pub data Settings {
 
   // The share of key and period pairs to sample, while there's room.
   rate: Rate = 1.0,
+
+  // The most periods by which a sighting may be ahead of the current one. With none, it may be any.
+  longest_step: Distance? = none,
 }
 
 // Periods can't go backward, since a late sighting can't be told from a repeat.
@@ -41,6 +45,15 @@ pub data Late { period: Int, current: Int }
 Late is Shown {
   fn text(self) -> Text {
     "period {@period} is over, and the current one is {@current}"
+  }
+}
+
+// The sighting's period is probably corrupt, and moving there would expire the evidence for good.
+pub data TooFarAhead { period: Int, current: Int }
+
+TooFarAhead is Shown {
+  fn text(self) -> Text {
+    "period {@period} is more than longest_step after the current one, which is {@current}"
   }
 }
 
@@ -88,6 +101,11 @@ pub type Tracker<K: Key + Copy + Owned> {
     identical(@hash, old @hash) and @sampler.requested == old @sampler.requested
   }
 
+  // Nothing but advance can move the window by more than the longest step.
+  claim every pub method except [advance] {
+    if @periods is some(window) { not (old self).is_too_far(window.last) }
+  }
+
   // The samples are always the ones that the rates call for. A new tracker starts out that way.
   claim every pub method {
     if (old self).is_faithful() { @is_faithful() }
@@ -129,8 +147,9 @@ fn Tracker.window_at(self, period: Int) -> Periods fails Late {
 }
 
 // Records that the key appeared in this period, which becomes the current one.
-pub fn Tracker.observe(edit self, key: K, period: Int) fails Late {
-  claim fails == (old self).is_over(period)
+pub fn Tracker.observe(edit self, key: K, period: Int) fails Late | TooFarAhead {
+  claim (fails Late) == (old self).is_over(period)
+  claim (fails TooFarAhead) == (old self).is_too_far(period)
   claim if fails { identical(self, old self) } else { @has_moved_on(old @periods, period) }
   claim if succeeds { identical(@seen, with_sighting(old @seen, key, period)) }
 
@@ -386,6 +405,10 @@ fn Tracker.finding(self, key: K, trail: Trail, window: Periods) -> Finding<K>? {
 
 pub spec fn Tracker.is_over(self, period: Int) -> Bool {
   @periods is some(window) and period < window.last
+}
+
+pub spec fn Tracker.is_too_far(self, period: Int) -> Bool {
+  @periods is some(window) and @settings.longest_step is some(step) and period > window.last + step
 }
 
 // The window ends with this period, and is as long as was asked, unless it would then start before

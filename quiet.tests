@@ -184,6 +184,8 @@ test "the rate can be lowered in the last period of all" {
   expect tracker.report(0).stretches.size == 1
 }
 
+test "the longest step is 0 or more" { expect Distance.of(0) == 0 and Distance.of(-1) is none }
+
 test "a window or a capacity is at least 1, and a rate is above 0 and at most 1" {
   expect Positive.of(1) == 1 and Positive.of(each(0, -1)) is none
   expect Rate.of(1.0) == 1.0 and Rate.of(F64.smallest_normal()) is not none

@@ -1,5 +1,5 @@
 // Compares the tracker with a model that keeps every sighting.
-import quiet { Finding, Late, Periods, Report, Settings, Tracker }
+import quiet { Finding, Late, Periods, Report, Settings, TooFarAhead, Tracker }
 import random
 import splitmix
 
@@ -8,6 +8,7 @@ type Name = Int where 0 <= it < 6
 type Wait = Int where 1 <= it <= 4
 type Window = Int where 1 <= it <= 12
 type Capacity = Int where 1 <= it <= 24
+type LongestStep = Int where 0 <= it <= 4
 type Quarters = Int where 1 <= it <= 4
 type Step = see(Name) | wait_then_see(Wait, Name) | wait(Wait) | go_back(Wait, Name)
 
@@ -133,8 +134,14 @@ fn take_step(edit tracker: Tracker<Int>, edit model: Model, step: Step) {
   match step {
     :see(key) => see(edit tracker, edit model, key)
     :wait_then_see(periods, key) => {
-      model.now += periods
-      see(edit tracker, edit model, key)
+      if model.settings.longest_step is some(longest) and periods > longest {
+        // The model is left alone, so any trace of this call is a disagreement.
+        too_far = TooFarAhead { period: model.now + periods, current: model.now }
+        expect (tracker.observe(key, too_far.period) fails TooFarAhead(e)) and e == too_far
+      } else {
+        model.now += periods
+        see(edit tracker, edit model, key)
+      }
     }
     :wait(periods) => {
       model.now += periods
@@ -143,7 +150,7 @@ fn take_step(edit tracker: Tracker<Int>, edit model: Model, step: Step) {
     :go_back(periods, key) => if model.now.checked_sub(periods) is some(period) {
       // The model is left alone, so any trace of these calls is a disagreement.
       late = Late { period, current: model.now }
-      expect (tracker.observe(key, period) fails refusal) and refusal == late
+      expect (tracker.observe(key, period) fails Late(refusal)) and refusal == late
       expect (tracker.advance(period) fails refusal) and refusal == late
     }
   }
@@ -261,11 +268,18 @@ fn compare(settings: Settings, seed: u64, era: Era, steps: [Step]) {
   }
 }
 
-data Setup { window: Window, capacity: Capacity, rate: Quarters, seed: u64, era: Era }
+data Setup {
+  window: Window,
+  capacity: Capacity,
+  rate: Quarters,
+  longest_step: LongestStep?,
+  seed: u64,
+  era: Era,
+}
 
 test "it agrees with the model" (setup: Setup, steps: List<Step>) {
-  Setup { window, capacity, rate, seed, era } = setup
-  compare(Settings { window, capacity, rate: F64(rate) / 4.0 }, seed, era, steps)
+  Setup { window, capacity, rate, longest_step, seed, era } = setup
+  compare(Settings { window, capacity, rate: F64(rate) / 4.0, longest_step }, seed, era, steps)
 }
 
 // Generated lists are short, and seldom fill the tracker several times over.
