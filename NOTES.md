@@ -18,6 +18,7 @@
 5. The tracker never holds more samples than its capacity.
 6. If memory forces the sampling rate down, the report says so, and doesn't overstate the chance of
    detection.
+7. A refused sighting leaves the tracker exactly as it was.
 
 ## Other rules
 - A sighting from an earlier period is refused, since counts alone can't tell it from a repeat.

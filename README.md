@@ -31,6 +31,33 @@ fn main() {
 That prints `backup failed: at least 20 of the nights`, and then 1 for the other key.
 demo/main.stet is a longer example, in which memory runs short.
 
+### Guarding against a corrupt date
+One sighting that's dated far in the future expires all the evidence, and makes every correct date
+late. Set `longest_step` to have it refused. Call `advance` with a date that you trust, such as your
+own clock's, so that the tracker starts in the right place and moves on after a real silence.
+
+```stet
+import local/quiet { Late, Settings, TooFarAhead, Tracker }
+import xxh
+
+fn hash_error(error: Str) -> u64 { xxh.xxh64(error) }
+
+fn main() {
+  var tracker = Tracker<Text>.new(hash_error, Settings { window: 30, longest_step: 7 })
+  tracker.advance(29)
+  for night in [30, 30_000, 31] {
+    tracker.observe("backup failed", night) catch e {
+      match e {
+        TooFarAhead(jump) => Console.print("Skipped night {jump.period}, as it's only {jump.current}")
+        Late(late) => Console.print("Night {late.period} is over")
+      }
+    }
+  }
+}
+```
+
+That prints `Skipped night 30000, as it's only 30`, and counts the other two nights.
+
 ## How it works
 Each key and period pair is sampled or not by its hash, so being busy within a period is no help.
 From a key's first sample in the window, every period in which it appears is counted. When that
@@ -45,8 +72,8 @@ is exact.
 | Call | What it does |
 |-|-|
 | `Tracker<K>.new(hash, settings)` | `hash` is a named function from a key to a u64. It needn't be well mixed, but different keys should seldom share a hash. If an attacker chooses the keys, use a secret one, such as SipHash. |
-| `observe(key, period)` | Records a sighting. A period is any Int, such as a day's number. It fails with `Late`, and changes nothing, if the period is before the current one. |
-| `advance(period)` | Moves to a period without a sighting, so that evidence expires. It fails in the same way. |
+| `observe(key, period)` | Records a sighting. A period is any Int, such as a day's number. It fails with `Late` if the period is before the current one, and with `TooFarAhead` if it's more than `longest_step` after it. Either gives `period` and `current`, and changes nothing. |
+| `advance(period)` | Moves to a period without a sighting, so that evidence expires. It fails with `Late` in the same way, but never for going too far. |
 | `report(top)` | Reports up to `top` keys, by guaranteed count and then by shortest longest absence. |
 
 | Setting | Meaning |
@@ -54,6 +81,7 @@ is exact.
 | `window` | How many periods a report covers, ending with the current one. At least 1. It never reaches back before the first period that the tracker was given. |
 | `capacity` | The most samples to hold, 100,000 by default. At least 1. To be sure that the rate isn't lowered, give it 4/3 of the samples in a window. Allow about 250 bytes for each, plus what its key owns. `tracker.sample_count` says how many are held. |
 | `rate` | The share of pairs to sample while there's room: above 0 and at most 1, which is the default. |
+| `longest_step` | The most periods by which a sighting may be ahead of the current one: 0 or more, or none, which is the default, for no limit. The first period of all may be anything. |
 
 | In a finding | Meaning |
 |-|-|
@@ -100,8 +128,9 @@ These hold after any series of calls, and compare the tracker with a record of e
   samples in three quarters of the capacity.
 
 **The window and memory**
-- The window moves as described, and a period is refused exactly when it's before the current one.
-  A refusal changes nothing.
+- The window moves as described. A period is refused as late exactly when it's before the current
+  one, and a sighting as too far ahead exactly when it's more than `longest_step` after it. Nothing
+  else is refused, and a refusal changes nothing.
 - After each call, the tracker holds no more samples than its capacity, and remembers no more
   lowered rates than `window`.
 - No stream makes the tracker panic, short of overflowing a 64-bit count of sightings or samples.
@@ -121,8 +150,8 @@ These hold after any series of calls, and compare the tracker with a record of e
   those same keys, and on faults that keep a schedule of up to a week while the rate falls and recovers.
 - The order of keys that tie on both count and absence is compared with the model too.
 
-The model also checks each finding, each rate and `sample_count`. It's given repeats, late sightings
-and negative periods, and runs at both ends of the Ints.
+The model also checks each finding, each rate and `sample_count`. It's given repeats, negative periods
+and sightings that are late or too far ahead, and runs at both ends of the Ints.
 
 ## What's checked at run time
 The ranges of the settings and of a call's arguments, unless the caller's compiler proves them.

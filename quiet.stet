@@ -162,11 +162,21 @@ pub fn Tracker.observe(edit self, key: K, period: Int) fails Late | TooFarAhead 
   claim identical(@sampler, old @sampler)
     or (old @sample_count >= @settings.capacity and @was_lowered_to_fit(old self, 1))
 
+  @check_step(period)
   window = @window_at(period)
   @periods = window
   prove if (old self).is_faithful() { @is_faithful() }
   is_sampled = @record(key, window)
   if is_sampled and @sample_count > @settings.capacity { @make_room(window) }
+}
+
+// Two periods can be further apart than an Int can say.
+fn Tracker.check_step(self, period: Int) fails TooFarAhead {
+  if @settings.longest_step is some(longest)
+      and @periods is some(window)
+      and i128(period) - i128(window.last) > longest {
+    fail TooFarAhead { period, current: window.last }
+  }
 }
 
 // Counts the sighting if its key is followed, and samples it if it's chosen. Returns whether that
