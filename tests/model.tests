@@ -1,7 +1,7 @@
 // Compares the tracker with a model that keeps every sighting.
 import quiet { Finding, Late, Periods, Report, Settings, TooFarAhead, Tracker }
 import random
-import splitmix
+import ./draws { draw }
 
 // There are few keys and short waits, so that keys repeat and windows overlap.
 type Name = Int where 0 <= it < 6
@@ -38,12 +38,7 @@ fn Model.periods(self) -> Periods {
 
 fn Model.rate(self, period: Int) -> F64 { @lowered_rates.get(period) else @settings.rate }
 
-// A number from 0 to 1. The pair is sampled if it's below the rate.
-fn Model.draw(self, key: Int, period: Int) -> F64 {
-  offset = u64.wrap(period) *% splitmix.increment
-  bits = splitmix.mix(splitmix.mix(hash_number(key, @seed)) +% offset)
-  F64(bits >> 11) / F64(1 << 53)
-}
+fn Model.draw(self, key: Int, period: Int) -> F64 { draw(hash_number(key, @seed), period) }
 
 fn Model.is_sampled(self, key: Int, period: Int) -> Bool { @draw(key, period) < @rate(period) }
 
