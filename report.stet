@@ -77,7 +77,7 @@ pub fn Report.chance_of_detection(self, appearances: Int) -> F64 {
 
   // This is a logarithm so that a tiny rate isn't lost by rounding 1 - rate.
   var log_of_miss = 0.0, left = appearances
-  for stretch in @stretches {
+  for stretch in @stretches.sorted_by(each => each.rate) {
     if left == 0 { break }
     tries = min(left, stretch.periods.count())
     log_of_miss += F64(tries) * (-stretch.rate).log1p()
@@ -104,7 +104,7 @@ pub spec fn divides(stretches: [Stretch], window: Periods) -> Bool {
     }
 }
 
-// No stretch has a lower rate than an earlier one, which chance_of_detection relies on.
+// No stretch has a lower rate than an earlier one.
 pub spec fn rates_rise(stretches: [Stretch]) -> Bool {
   every i in 1..stretches.size { stretches[i - 1].rate <= stretches[i].rate }
 }

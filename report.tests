@@ -22,6 +22,13 @@ test "the chance is for a key that appeared when the rates were lowest" {
   expect chance(stretches, 4) == 1.0
 }
 
+test "the lowest rates count first, wherever they lie" {
+  stretches = [stretch(1, 4, 1.0), stretch(5, 5, 0.5), stretch(6, 6, 1.0), stretch(7, 8, 0.1)]
+  expect chance(stretches, 1).is_near(0.1, 1e-12)
+  expect chance(stretches, 3).is_near(0.595, 1e-12)
+  expect chance(stretches, 4) == 1.0
+}
+
 test "a key can't have more tries than the window has periods" {
   expect chance([stretch(1, 2, 0.5)], Int.max_value()).is_near(0.75, 1e-12)
 }
