@@ -30,7 +30,8 @@
 - A new key gets an estimate like any other, since it can't be told from an old key that was missed.
   The ranking ignores estimates.
 - A key's estimate uses the rate from when it would have last appeared before it was followed, going
-  by the longest absence that it has come back from. Periods with a rate of 1 add nothing to it.
+  by the longest absence that it has come back from. If that rate is 1, it uses the next one below 1,
+  and with none before the key was followed, it's 0. Periods with a rate of 1 add nothing to it.
 - `sample_count` includes expired samples, which are dropped only when their room is needed.
 - Beside its samples, a tracker keeps 16 bytes for at most each period of the window, to remember the
   lowered rates.

@@ -1,30 +1,49 @@
 // Estimates how many periods a key appeared in before it was sampled.
-import ./report { Periods }
-import ./sampling { Sampler }
+import ./report { Periods, Stretch }
 import ./trail { Evidence }
+
+// A stretch with a rate below 1. Only those can have hidden a key.
+pub data Blind { stretch: Stretch, blind_before: Int }
+
+// Each also says how many periods the ones before it have, so that no key has to add them up.
+pub fn blind_stretches(stretches: [Stretch]) -> List<Blind> {
+  var blinds = List<Blind>(), blind_before = 0
+  for stretch in stretches {
+    if stretch.rate == 1.0 { continue }
+    blinds.push(Blind { stretch, blind_before })
+    blind_before += stretch.periods.count()
+  }
+
+  blinds
+}
 
 // A key that keeps appearing is missed (1 - rate) / rate times on average before it's sampled. But
 // crediting every key with that would make one that appeared once look persistent, so a key gets no
 // more than it would have had at its own pace.
-pub fn missed_periods(evidence: Evidence, window: Periods, sampler: Sampler) -> F64 {
+pub fn missed_periods(evidence: Evidence, window: Periods, blinds: [Blind]) -> F64 {
   proved require window.first <= evidence.followed_since <= window.last and evidence.periods >= 1
   proved require evidence.longest_gap >= 0
-  proved require every cut in sampler.cuts { cut.period <= window.last }
 
   // The rate may have recovered while the key was between two appearances. So the rate that counts
   // is the one from when it would have last appeared, going by the longest gap that it has left.
-  earlier = evidence.followed_since - window.first
-  last_due = if evidence.longest_gap < earlier {
-    evidence.followed_since - evidence.longest_gap - 1
+  // If that period was sampled in full, the key may have come after a shorter gap.
+  since = evidence.followed_since
+  last_due = if evidence.longest_gap < since - window.first {
+    since - evidence.longest_gap - 1
   } else {
     window.first
   }
 
-  rate = sampler.rate_in(last_due)
+  earlier = blinds[..blinds.partition_point(blind => blind.stretch.periods.first < since)]
+  due = earlier.get(earlier.partition_point(blind => blind.stretch.periods.last < last_due))
+    else return 0.0
+  rate = due.stretch.rate
+  latest = earlier[earlier.size - 1]
+  unobserved =
+    latest.blind_before + min(latest.stretch.periods.count(), since - latest.stretch.periods.first)
 
   // The first appearance is why the key is followed, so it says nothing about the key's pace.
-  followed = Periods { first: evidence.followed_since, last: window.last }
+  followed = Periods { first: since, last: window.last }
   pace = F64(evidence.periods - 1) / F64(followed.count())
-  unobserved = min(earlier, sampler.partly_sampled_count(window))
   min(pace * F64(unobserved), (1.0 - rate) / rate)
 }

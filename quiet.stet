@@ -9,7 +9,7 @@ pub module
 // No stream of keys and periods can make the tracker panic.
 must only panic explicitly
 
-import ./estimate
+import ./estimate { Blind }
 import ./history { Sighting, appearances, is_exact, knows_absences, with_sighting }
 import ./report
 import ./sampling { Sampler, Threshold, priority_of, threshold_to_fit }
@@ -329,16 +329,17 @@ pub fn Tracker.report(self, top: Size) -> Report<K> {
   periods = @periods
     else return Report { periods: none, findings: [], is_rate_lowered: false, stretches: [] }
 
+  stretches = @sampler.stretches(periods)
   Report {
     periods,
-    findings: report.best(@findings(periods), top),
+    findings: report.best(@findings(periods, estimate.blind_stretches(stretches)), top),
     is_rate_lowered: @sampler.is_lowered(periods),
-    stretches: @sampler.stretches(periods),
+    stretches,
   }
 }
 
 // One finding for each followed key, in the order in which they were taken in.
-fn Tracker.findings(self, window: Periods) -> List<Finding<K>> {
+fn Tracker.findings(self, window: Periods, blinds: [Blind]) -> List<Finding<K>> {
   proved require @periods == window
 
   claim result.all_distinct(finding => finding.key)
@@ -373,14 +374,14 @@ fn Tracker.findings(self, window: Periods) -> List<Finding<K>> {
       }
     }
 
-    if @finding(key, trail, window) is some(finding) { findings.push(finding) }
+    if @finding(key, trail, window, blinds) is some(finding) { findings.push(finding) }
   }
 
   findings
 }
 
 // Returns none if all the key's samples have expired.
-fn Tracker.finding(self, key: K, trail: Trail, window: Periods) -> Finding<K>? {
+fn Tracker.finding(self, key: K, trail: Trail, window: Periods, blinds: [Blind]) -> Finding<K>? {
   proved require @periods == window and @trails.get(key) == trail
 
   claim if result is some(finding) {
@@ -404,7 +405,7 @@ fn Tracker.finding(self, key: K, trail: Trail, window: Periods) -> Finding<K>? {
   Finding {
     key,
     guaranteed: evidence.periods,
-    estimated_missed: estimate.missed_periods(evidence, window, @sampler),
+    estimated_missed: estimate.missed_periods(evidence, window, blinds),
     followed_since: evidence.followed_since,
     last_seen: evidence.last_seen,
     longest_absence: evidence.longest_absence,

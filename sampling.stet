@@ -103,27 +103,6 @@ pub fn Sampler.current_threshold(self, now: Int) -> Threshold {
   if @cuts.last() is some(cut) and cut.period == now { cut.threshold } else { @requested }
 }
 
-pub fn Sampler.rate_in(self, period: Int) -> F64 {
-  claim result == rate_of(@threshold_in(period))
-
-  cut = @cuts.get(@cuts.partition_point(each => each.period < period))
-  rate_of(cut?.threshold else @requested)
-}
-
-// How many of the window's periods have a rate below 1. Rates never fall, so those come first.
-pub fn Sampler.partly_sampled_count(self, window: Periods) -> Int {
-  proved require every cut in @cuts { cut.period <= window.last }
-
-  claim 0 <= result <= window.count()
-  claim every period in window.first..=window.last {
-    (@threshold_in(period) < priority_count) == (period - window.first < result)
-  }
-
-  if @requested < priority_count { return window.count() }
-  cut = @cuts.last() else return 0
-  if cut.period < window.first { 0 } else { cut.period - window.first + 1 }
-}
-
 // Lowers the threshold of every period in the window that had a higher one.
 pub fn Sampler.lower(edit self, window: Periods, threshold: Threshold) {
   proved require threshold < @current_threshold(window.last)

@@ -97,7 +97,10 @@ fn Model.estimate(self, followed: [Int]) -> F64 {
     longest_step = max(longest_step, followed[i] - followed[i - 1])
   }
 
-  rate = @rate(since - min(longest_step, since - @periods().first))
+  var due = since - min(longest_step, since - @periods().first)
+  while due < since and @rate(due) == 1.0 { due += 1 }
+  if due == since { return 0.0 }
+  rate = @rate(due)
   pace = F64(followed.size - 1) / F64(@now - since + 1)
   min(pace * F64(@partly_sampled_before(since)), (1.0 - rate) / rate)
 }
