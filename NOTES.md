@@ -1,10 +1,6 @@
 # Notes
 
 ## Open questions
-- **Should a flood of new keys be able to push out a key with a long record?** It can. One rate is
-  forced on the whole window, so 5 million one-off keys in a night lose over half of the faults that had
-  come on all 30 nights, and the report states that chance. Sparing the keys with high counts would
-  keep them, but the chance of detection would no longer follow from the rates alone.
 - **Should a tiny capacity be allowed?** Any from 1 is. But the lowered rate is read off the samples that
   fit, and with few of them the stated chance runs high, against rule 6: by about 2% with a capacity of
   100, and threefold with 1. The alternatives are a minimum capacity, or a margin on the chance.
@@ -19,6 +15,8 @@
 6. If memory forces the sampling rate down, the report says so, and doesn't overstate the chance of
    detection.
 7. A refused sighting leaves the tracker exactly as it was.
+8. However busy other periods are, a period keeps its share of samples, or all of them if it has
+   fewer. Keys with the same hash may stand or fall together.
 
 ## Other rules
 - A sighting from an earlier period is refused, since counts alone can't tell it from a repeat.
@@ -33,8 +31,9 @@
   by the longest absence that it has come back from. If that rate is 1, it uses the next one below 1,
   and with none before the key was followed, it's 0. Periods with a rate of 1 add nothing to it.
 - `sample_count` includes expired samples, which are dropped only when their room is needed.
-- Beside its samples, a tracker keeps 16 bytes for at most each period of the window, to remember the
-  lowered rates.
+- Beside its samples, a tracker keeps up to 32 bytes for each period of the window, to remember the
+  rates. With a share of 0, a stream that skips periods needs about 16 for each gap.
+- With a share of 0, only a period with no samples at all keeps the requested rate.
 - Keys that tie on both count and absence come in the order in which the tracker took them in. A key
   keeps its place until all its samples are dropped, even if they expired before it came back.
 - The same sightings, hash and settings always give the same report. There's no hidden seed.

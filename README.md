@@ -63,10 +63,16 @@ Each key and period pair is sampled or not by its hash, so being busy within a p
 From a key's first sample in the window, every period in which it appears is counted. When that
 sample leaves the window, the count starts from the next one, and a key with none left is forgotten.
 
-If the samples outgrow the capacity, the tracker drops the expired ones, and then lowers the rate
+If the samples outgrow the capacity, the tracker drops the expired ones, and then lowers rates
 until three quarters of the capacity is in use. That can shorten a key's count or lose the key. Each
 new period starts at the requested rate again. With a rate of 1 that was never lowered, the report
 is exact.
+
+A busy period pays for its own crowding. Each period has a *share*, which is half the capacity
+divided by `window`, rounded down: 1,666 samples with a window of 30 and the default capacity. A
+period with no more samples than that keeps the requested rate, whatever the others bring. The busier
+ones are lowered to a common rate, but none is thinned below its share, except that keys with the
+same hash stand or fall together.
 
 ## Calls
 | Call | What it does |
@@ -95,7 +101,7 @@ is exact.
 |-|-|
 | `findings`, `periods` | The keys, and the window, which is none until the first period. |
 | `is_rate_lowered` | Whether memory forced the rate down anywhere in the window. |
-| `stretches` | The rate at which each run of periods was sampled. |
+| `stretches` | The rate at which each run of periods was sampled, oldest first. Rates may fall as well as rise. |
 | `chance_of_detection(n)` | The chance that a key which appeared in n periods is being followed, if those had the lowest rates. Such a key may still rank below `top`. It supposes that the hashes look random. With a tiny capacity it runs high: on average by about 2% at 100, 12% at 20 and over half at 4. |
 
 A sighting takes constant time on average, and a report looks at every followed key. With Int keys
@@ -119,7 +125,7 @@ These hold after any series of calls, and compare the tracker with a record of e
   the whole window, and only `top` can keep a key out.
 
 **Rates**
-- The stretches cover the window with no gap or overlap, and their rates never fall.
+- The stretches cover the window with no gap or overlap.
 - A stretch's rate is the one that was used: in its periods, the tracker holds a sample of just the
   sightings whose hashes come under that rate.
 - `is_rate_lowered` is true exactly when some period of the window was sampled at less than the

@@ -12,7 +12,10 @@ must only panic explicitly
 import ./estimate { Blind }
 import ./history { Sighting, appearances, is_exact, knows_absences, with_sighting }
 import ./report
-import ./sampling { Sampler, Threshold, priority_of, threshold_to_fit }
+import ./sampler { Sampler }
+import ./sampling { Priority, priority_count, priority_of, rate_of }
+import ./shares
+import ./sieve { Area, Sieve, ties }
 import ./thinning
 import ./trail { Sample, Trail }
 
@@ -76,12 +79,9 @@ pub type Tracker<K: Key + Copy + Owned> {
   claim every key, trail in @trails { is_exact(trail, key, @seen) }
   claim every key, trail in @trails { knows_absences(trail, key, @seen) }
 
-  // The window and the sampler are in step, and every sample is under the current threshold.
+  // The window and the sampler are in step.
   claim if @periods is some(window) { window.count() <= @settings.window }
-  claim every cut in @sampler.cuts { @periods is some(window) and cut.period <= window.last }
-  claim if @periods is some(window) {
-    every _, trail in @trails { trail.is_below(@sampler.current_threshold(window.last)) }
-  }
+  claim if @periods is some(window) { @sampler.is_up_to(window) } else { @sampler.is_new() }
 
   // A rate of 1 asks for every pair.
   claim if @settings.rate == 1.0 { @sampler.requested == sampling.priority_count }
@@ -93,8 +93,8 @@ pub type Tracker<K: Key + Copy + Owned> {
       and if old @sample_count <= @settings.capacity { @sample_count <= @settings.capacity }
   }
 
-  // Remembering the lowered rates takes at most one cut for each period of a window.
-  claim @sampler.cuts.size <= @settings.window
+  // Remembering the lowered rates takes a few numbers at most for each period of a window.
+  claim @sampler.remembers_at_most(@settings.window)
 
   // The hash and the requested rate stay as they were given.
   claim every pub method {
@@ -115,7 +115,7 @@ pub type Tracker<K: Key + Copy + Owned> {
 pub fn Tracker.new(take hash: fn(K) -> u64, settings: Settings) -> Tracker<K> {
   claim result.seen.size == 0 and result.is_faithful()
   claim result.periods is none and result.sample_count == 0 and identical(result.settings, settings)
-  claim identical(result.hash, old hash) and result.sampler.cuts.is_empty()
+  claim identical(result.hash, old hash) and result.sampler.is_new()
   claim (sampling.rate_of(result.sampler.requested) - settings.rate).abs() <= 1e-15
 
   Tracker {
@@ -158,9 +158,11 @@ pub fn Tracker.observe(edit self, key: K, period: Int) fails Late | TooFarAhead 
     identical(self, old self)
   }
 
-  // Only a full tracker lowers the rate, and no further than it has to. The 1 is this sighting.
-  claim identical(@sampler, old @sampler)
-    or (old @sample_count >= @settings.capacity and @was_lowered_to_fit(old self, 1))
+  // Only a full tracker lowers a rate, and it drops no more samples than it has to.
+  claim if @periods is some(window) {
+    @sampler.has_same_rates(old @sampler, window)
+      or (old @sample_count >= @settings.capacity and @was_lowered_to_fit(old self, window, 1))
+  }
 
   @check_step(period)
   window = @window_at(period)
@@ -188,14 +190,17 @@ fn Tracker.record(edit self, key: K, window: Periods) -> Bool {
   claim identical(self, Tracker {
     ..old self,
     seen: @seen,
+    sampler: @sampler,
     trails: @trails,
     sample_count: @sample_count,
   })
 
   claim @sample_count == old @sample_count + if result { 1 } else { 0 }
-  claim every threshold: Threshold {
-    thinning.survivor_count(@trails, window.first, threshold)
-      <= thinning.survivor_count(old @trails, window.first, threshold) + 1
+  claim @sampler.requested == old @sampler.requested
+    and @sampler.has_same_rates(old @sampler, window)
+  claim if result { @sampler.cuts.has_sample(window.last) }
+  claim every area: Area {
+    thinning.count_in(@trails, area) <= thinning.count_in(old @trails, area) + 1
   }
 
   claim if (old self).lacks_no_sample(window) { @lacks_no_sample(window) }
@@ -228,6 +233,7 @@ fn Tracker.record(edit self, key: K, window: Periods) -> Bool {
     @trails[key] = Trail.new(period, priority)
   }
 
+  @sampler.note_sample(window)
   @sample_count += 1
   true
 }
@@ -235,28 +241,24 @@ fn Tracker.record(edit self, key: K, window: Periods) -> Bool {
 // Drops the expired samples, and lowers the rate if that's not enough. It visits every sample, so
 // it frees a quarter of the capacity, which keeps the average cost of a sighting constant.
 fn Tracker.make_room(edit self, window: Periods) {
-  proved require @periods == window
+  proved require @periods == window and @sampler.cuts.has_sample(window.last)
 
   claim if (old self).lacks_no_sample(window) { @lacks_no_sample(window) }
   claim if (old self).has_no_stray_sample(window) { @has_no_stray_sample(window) }
   claim identical(@seen, old @seen) and identical(@settings, old @settings)
   claim @periods == old @periods and @sample_count <= @settings.capacity
-  claim identical(@sampler, old @sampler) or @was_lowered_to_fit(old self, 0)
+  claim identical(@sampler, old @sampler) or @was_lowered_to_fit(old self, window, 0)
 
   target = @settings.capacity - @settings.capacity / 4
-  priorities = thinning.live_priorities(@trails, window.first)
-  var threshold = @sampler.requested
-  if priorities.size > target {
-    threshold = threshold_to_fit(priorities, target, @sampler.current_threshold(window.last))
-    @sampler.lower(window, threshold)
+  live = thinning.live_picks(@trails, window.first)
+  var sieve = Sieve { window_start: window.first, common: priority_count }
+  if live.size > target {
+    share = @settings.capacity / 2 / @settings.window
+    sieve = shares.sieve_to_fit(live, window, share, target)
+    @sampler.lower(window, sieve)
   }
 
-  // Whether or not the rate was lowered, the samples that survive are those that are still chosen.
-  prove every period in window.first..=window.last {
-    @sampler.threshold_in(period) == min((old @sampler).threshold_in(period), threshold)
-  }
-
-  @sample_count = thinning.thin_trails(edit @trails, window.first, threshold)
+  @sample_count = thinning.thin_trails(edit @trails, sieve)
 }
 
 // Reports the `top` keys with the highest guaranteed counts. In a tie, the steadier key is first.
@@ -314,10 +316,9 @@ pub fn Tracker.report(self, top: Size) -> Report<K> {
       })
   }
 
-  // The rates are the sampler's, for each period of the window, and the lowest comes first.
+  // The rates are the sampler's, for each period of the window.
   claim if @periods is some(window) {
     report.divides(result.stretches, window)
-      and report.rates_rise(result.stretches)
       and result.stretches.all(stretch => @sampler.is_rate_of(stretch))
       and result.is_rate_lowered == any period in window.first..=window.last {
         @sampler.threshold_in(period) < @sampler.requested
@@ -329,11 +330,12 @@ pub fn Tracker.report(self, top: Size) -> Report<K> {
   periods = @periods
     else return Report { periods: none, findings: [], is_rate_lowered: false, stretches: [] }
 
-  stretches = @sampler.stretches(periods)
+  spans = @sampler.spans(periods)
+  stretches = spans.map(span => Stretch { periods: span.periods, rate: rate_of(span.threshold) })
   Report {
     periods,
     findings: report.best(@findings(periods, estimate.blind_stretches(stretches)), top),
-    is_rate_lowered: @sampler.is_lowered(periods),
+    is_rate_lowered: spans.any(span => span.threshold < @sampler.requested),
     stretches,
   }
 }
@@ -429,16 +431,22 @@ pub spec fn Tracker.has_moved_on(self, before: Periods?, period: Int) -> Bool {
   @periods is some(window) and window.first == first and window.last == period
 }
 
-// The window's thresholds were capped at the current one. Had that been any higher, the live
-// samples from before and the added ones would have taken over three quarters of the capacity.
-pub spec fn Tracker.was_lowered_to_fit(self, before: Tracker<K>, added: Int) -> Bool {
-  window = @periods else return false
-  threshold = @sampler.current_threshold(window.last)
-  threshold < @sampler.requested
-    and thinning.survivor_count(before.trails, window.first, threshold + 1) + added
-      > (3 * @settings.capacity).ceil_div(4)
+// No rate rose, and the live samples from before and the added ones didn't fit in three quarters of
+// the capacity. What's left falls short of that only by samples that tie, and had to go together.
+pub spec fn Tracker.was_lowered_to_fit(
+  self,
+  before: Tracker<K>,
+  window: Periods,
+  added: Int,
+) -> Bool {
+  target = (3 * @settings.capacity).ceil_div(4)
+  live = Area { first: window.first, last: window.last, low: 0, high: priority_count }
+  thinning.count_in(before.trails, live) + added > target
+    and (any priority: Priority {
+      @sample_count + thinning.count_in(before.trails, ties(window, priority)) + added > target
+    })
     and every period in window.first..=window.last {
-      @sampler.threshold_in(period) == min(before.sampler.threshold_in(period), threshold)
+      @sampler.threshold_in(period) <= before.sampler.threshold_in(period)
     }
 }
 
@@ -484,7 +492,9 @@ spec fn Tracker.has_no_stray_sample(self, window: Periods) -> Bool {
 spec fn Tracker.are_chosen(self, key: K, samples: [Sample], window: Periods) -> Bool {
   every sample in samples {
     if sample.period >= window.first {
-      sample.priority == priority_of(@hash(key), sample.period) and @is_chosen(key, sample.period)
+      sample.priority == priority_of(@hash(key), sample.period)
+        and @is_chosen(key, sample.period)
+        and @sampler.cuts.has_sample(sample.period)
     }
   }
 }

@@ -138,12 +138,12 @@ test "a flood lowers the rate, which recovers in the next period" {
   expect not tracker.report(0).is_rate_lowered
 }
 
-test "a fault on every other night is estimated as well, whichever night a flood falls on" {
+test "a fault on every other night is estimated as well, whichever night a flood ends on" {
   flood_night = each(14, 15)
   var tracker = Tracker<Text>.new(hash_text, Settings { window: 30, capacity: 400 })
   for night in 0..30 {
     if night % 2 == 1 { tracker.observe("backup", night) }
-    if night == flood_night { flood(edit tracker, night, 20_000) }
+    if night <= flood_night { flood(edit tracker, night, 1500) }
   }
 
   backup = tracker.report(1).findings[0]
@@ -161,12 +161,22 @@ test "expired samples make room without lowering the rate" {
   expect counts(tracker).size == 75
 }
 
-// Each flood is smaller than the last, so no cut undercuts the one before it.
 test "the lowered rates are forgotten once they've left the window" {
   var tracker = Tracker<Text>.new(hash_text, Settings { window: 1, capacity: 100 })
   for period, keys in [3200, 1600, 800, 400, 200] {
     flood(edit tracker, period, keys)
-    expect tracker.sampler.cuts.map(cut => cut.period) == [period]
+    expect tracker.sampler.own.first == period and tracker.sampler.own.thresholds.size == 1
+  }
+}
+
+// Each flood is smaller than the last, so no cut undercuts the one before it.
+test "with a share of 0, what's known of periods is forgotten once they've left the window" {
+  var tracker = Tracker<Text>.new(hash_text, Settings { window: 3, capacity: 5 })
+  for at, keys in [3200, 1600, 800, 400, 200] {
+    period = 10 * at
+    flood(edit tracker, period, keys)
+    expect tracker.sampler.cuts.steps.map(cut => cut.period) == [period]
+    expect tracker.sampler.cuts.sampled.size <= 3
   }
 }
 
@@ -176,6 +186,17 @@ test "the capacity holds even if every key has the same hash" {
   var tracker = Tracker<Text>.new(same_hash, Settings { window: 3, capacity: 10 })
   flood(edit tracker, 1, 100)
   expect held_samples(tracker) <= 10 and tracker.report(0).is_rate_lowered
+}
+
+fn two_kinds(key: Str) -> u64 {
+  if key.starts_with("request") { 7 } else { hash_text(key) }
+}
+
+test "a crowd of keys with one hash takes no other period's share" {
+  var tracker = Tracker<Text>.new(two_kinds, Settings { window: 2, capacity: 12 })
+  observe_all(edit tracker, ["a", "b", "c"], 1)
+  flood(edit tracker, 2, 100)
+  expect counts(tracker) == [("a", 1), ("b", 1), ("c", 1)]
 }
 
 test "the rate can be lowered in the last period of all" {

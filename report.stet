@@ -65,7 +65,7 @@ pub data Report<K> {
   // Whether memory forced any of the window to be sampled at less than the requested rate.
   is_rate_lowered: Bool,
 
-  // The window's sampling rates. The oldest stretch is first, and the rates rise from there.
+  // The window's sampling rates. The oldest stretch is first.
   stretches: List<Stretch>,
 }
 
@@ -102,9 +102,4 @@ pub spec fn divides(stretches: [Stretch], window: Periods) -> Bool {
     and every i in 1..stretches.size {
       stretches[i].periods.first == stretches[i - 1].periods.last + 1
     }
-}
-
-// No stretch has a lower rate than an earlier one.
-pub spec fn rates_rise(stretches: [Stretch]) -> Bool {
-  every i in 1..stretches.size { stretches[i - 1].rate <= stretches[i].rate }
 }

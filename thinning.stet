@@ -1,79 +1,78 @@
 // The passes over every trail by which a full tracker makes room.
-import ./sampling { Priority, Threshold }
+import ./sieve { Area, Pick, Sieve }
 import ./trail { Trail }
 
 // Drops the samples that don't survive, and the keys that are left with none. Returns how many
 // samples remain.
-pub fn thin_trails<K: Key + Copy>(
-  edit trails: Map<K, Trail>,
-  window_start: Int,
-  threshold: Threshold,
-) -> Int {
+pub fn thin_trails<K: Key + Copy>(edit trails: Map<K, Trail>, sieve: Sieve) -> Int {
   proved require held_count(trails) <= Int.max_value()
 
   claim result == held_count(trails)
-  claim result == survivor_count(old trails, window_start, threshold)
+  claim result == survivor_count(old trails, sieve)
   claim every key, trail in trails {
-    (old trails).get(key) is some(before) and trail.is_thinned_from(before, window_start, threshold)
+    (old trails).get(key) is some(before) and trail.is_thinned_from(before, sieve)
   }
 
   claim every key, before in old trails {
-    if before.survives(window_start, threshold) { trails.has(key) }
+    if before.survives(sieve) { trails.has(key) }
   }
 
-  trails.retain((_, trail) => trail.survives(window_start, threshold))
+  trails.retain((_, trail) => trail.survives(sieve))
   spec before = trails
-  prove survivor_count(before, window_start, threshold)
-    == survivor_count(old trails, window_start, threshold)
-  prove survivor_count(old trails, window_start, threshold) <= held_count(old trails)
+  prove survivor_count(before, sieve) == survivor_count(old trails, sieve)
+  prove survivor_count(old trails, sieve) <= held_count(old trails)
   var sample_count = 0
   for at in 0..trails.size {
     invariant trails.size == before.size and trails.keys() == before.keys()
     invariant every i in at..trails.size { identical(trails.value_at(i), before.value_at(i)) }
     invariant every i in 0..at {
-      trails.value_at(i).is_thinned_from(before.value_at(i), window_start, threshold)
+      trails.value_at(i).is_thinned_from(before.value_at(i), sieve)
     }
 
-    invariant sample_count
-      == before.values()[..at].sum(trail => trail.survivor_count(window_start, threshold))
+    invariant sample_count == before.values()[..at].sum(trail => trail.survivor_count(sieve))
 
     edit trail = trails.value_at(at)
-    trail.thin(window_start, threshold)
+    trail.thin(sieve)
     sample_count += trail.samples.size
   }
 
   sample_count
 }
 
-// The priorities of the samples that haven't expired.
-pub fn live_priorities<K: Key>(trails: Map<K, Trail>, window_start: Int) -> List<Priority> {
-  claim every threshold: Threshold {
-    result.count(priority => priority < threshold)
-      == survivor_count(trails, window_start, threshold)
-  }
-
-  claim every threshold: Threshold {
-    if trails.all((_, trail) => trail.is_below(threshold)) {
-      result.all(priority => priority < threshold)
+// The periods and priorities of the samples that haven't expired.
+pub fn live_picks<K: Key>(trails: Map<K, Trail>, window_start: Int) -> List<Pick> {
+  claim every sieve: Sieve {
+    if sieve.window_start == window_start {
+      sieve.kept_count(result) == survivor_count(trails, sieve)
     }
   }
 
-  var priorities = List<Priority>()
-  for at in 0..trails.size {
-    trails.value_at(at).push_live_priorities(window_start, edit priorities)
+  claim every area: Area {
+    if area.first >= window_start { area.count(result) == count_in(trails, area) }
   }
 
-  priorities
+  claim every pick in result {
+    pick.period >= window_start
+      and any _, trail in trails { trail.holds(pick.period, pick.priority) }
+  }
+
+  var picks = List<Pick>()
+  picks.reserve(trails.size)
+  for at in 0..trails.size {
+    trails.value_at(at).push_live_picks(window_start, edit picks)
+  }
+
+  picks
 }
 
 pub spec fn held_count<K: Key>(trails: Map<K, Trail>) -> Int {
   trails.values().sum(trail => trail.samples.size)
 }
 
-pub spec fn survivor_count<K: Key>(
-  trails: Map<K, Trail>,
-  window_start: Int,
-  threshold: Threshold,
-) -> Int {
-  trails.values().sum(trail => trail.survivor_count(window_start, threshold))
+pub spec fn survivor_count<K: Key>(trails: Map<K, Trail>, sieve: Sieve) -> Int {
+  trails.values().sum(trail => trail.survivor_count(sieve))
+}
+
+pub spec fn count_in<K: Key>(trails: Map<K, Trail>, area: Area) -> Int {
+  trails.values().sum(trail => trail.count_in(area))
 }

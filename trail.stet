@@ -4,7 +4,8 @@
 // at each one that was sampled. Counting can start again from any sample, so old evidence expires
 // with no need to know which periods it came from.
 import ./report { Periods }
-import ./sampling { Priority, Threshold }
+import ./sampling { Priority }
+import ./sieve { Area, Pick, Sieve }
 
 pub data Sample {
   period: Int,
@@ -16,16 +17,20 @@ pub data Sample {
   longest_absence: u64 = 0,
 }
 
-pub fn Sample.survives(self, window_start: Int, threshold: Threshold) -> Bool {
-  @period >= window_start and @priority < threshold
-}
+pub fn Sample.survives(self, sieve: Sieve) -> Bool { sieve.keeps(@period, @priority) }
+
+fn Sample.pick(self) -> Pick { Pick { period: @period, priority: @priority } }
 
 pub type Trail {
   pub readonly samples: List<Sample>,  // Oldest first.
   pub readonly last_seen: Int,
   pub readonly counted: Int,
+
+  // This repeats part of the first sample. Most keys have no other, and making room would spend
+  // most of its time fetching their lists.
+  oldest: Pick,
 }
-  claim @samples.size > 0
+  claim @samples.size > 0 and @oldest == @samples[0].pick()
   claim every sample in @samples { 0 <= sample.counted_before < @counted }
   claim every sample in @samples { sample.period + sample.longest_absence <= @last_seen }
   claim every i in 0..@samples.size {
@@ -42,7 +47,12 @@ pub data Evidence {
 }
 
 pub fn Trail.new(period: Int, priority: Priority) -> Trail {
-  Trail { samples: [Sample { period, priority, counted_before: 0 }], last_seen: period, counted: 1 }
+  Trail {
+    samples: [Sample { period, priority, counted_before: 0 }],
+    last_seen: period,
+    counted: 1,
+    oldest: Pick { period, priority },
+  }
 }
 
 // Counts the key's first appearance in a period. It has a priority if the pair was sampled.
@@ -58,11 +68,10 @@ pub fn Trail.add(edit self, period: Int, sampled: Priority?) {
       or (sample.period == period and sampled == sample.priority)
   }
 
-  claim every window_start: Int {
-    every threshold: Threshold {
-      @survivor_count(window_start, threshold)
-        <= (old self).survivor_count(window_start, threshold) + 1
-    }
+  claim every area: Area {
+    @count_in(area)
+      == (old self).count_in(area)
+        + if sampled is some(priority) and area.has(period, priority) { 1 } else { 0 }
   }
 
   edit newest = @samples[@samples.size - 1]
@@ -75,30 +84,38 @@ pub fn Trail.add(edit self, period: Int, sampled: Priority?) {
   @counted += 1
 }
 
-pub fn Trail.survives(self, window_start: Int, threshold: Threshold) -> Bool {
-  @samples.any(sample => sample.survives(window_start, threshold))
+pub fn Trail.survives(self, sieve: Sieve) -> Bool {
+  claim result == @samples.any(sample => sample.survives(sieve))
+
+  sieve.keeps(@oldest.period, @oldest.priority)
+    or @samples[1..].any(sample => sample.survives(sieve))
 }
 
-pub fn Trail.push_live_priorities(self, window_start: Int, edit priorities: List<Priority>) {
-  claim every threshold: Threshold {
-    priorities.count(priority => priority < threshold)
-      == (old priorities).count(priority => priority < threshold)
-        + @survivor_count(window_start, threshold)
+pub fn Trail.push_live_picks(self, window_start: Int, edit picks: List<Pick>) {
+  claim every sieve: Sieve {
+    if sieve.window_start == window_start {
+      sieve.kept_count(picks) == sieve.kept_count(old picks) + @survivor_count(sieve)
+    }
   }
 
-  for sample in @samples {
-    if sample.period >= window_start { priorities.push(sample.priority) }
+  claim every area: Area {
+    if area.first >= window_start { area.count(picks) == area.count(old picks) + @count_in(area) }
+  }
+
+  if @oldest.period >= window_start { picks.push(@oldest) }
+  for sample in @samples[1..] {
+    if sample.period >= window_start { picks.push(sample.pick()) }
   }
 }
 
 // Drops the samples that don't survive. Nothing is lost from the first one that does onward.
-pub fn Trail.thin(edit self, window_start: Int, threshold: Threshold) {
-  proved require @survives(window_start, threshold)
+pub fn Trail.thin(edit self, sieve: Sieve) {
+  proved require @survives(sieve)
 
-  claim @is_thinned_from(old self, window_start, threshold)
-  claim @samples.size == (old self).survivor_count(window_start, threshold)
+  claim @is_thinned_from(old self, sieve)
+  claim @samples.size == (old self).survivor_count(sieve)
 
-  if @samples.all(sample => sample.survives(window_start, threshold)) { return }
+  if @samples.size == 1 or @samples.all(sample => sample.survives(sieve)) { return }
 
   // This is a new list so that a key doesn't keep the memory of samples that it no longer has.
   var kept = List<Sample>()
@@ -110,13 +127,14 @@ pub fn Trail.thin(edit self, window_start: Int, threshold: Threshold) {
     invariant every mark in kept { at > 0 and mark.period <= @samples[at - 1].period }
     invariant every mark in kept { mark.period <= kept[kept.size - 1].period }
 
-    if sample.survives(window_start, threshold) {
+    if sample.survives(sieve) {
       kept.push(sample)
     } else if edit kept.last() is some(previous) {
       previous.longest_absence = max(previous.longest_absence, sample.longest_absence)
     }
   }
 
+  @oldest = kept[0].pick()
   @samples = kept
 }
 
@@ -192,28 +210,23 @@ pub spec fn Trail.is_extended_from(self, before: Trail, period: Int) -> Bool {
 }
 
 // The count and the absences are the same, no sample is made up, and none that survives is lost.
-pub spec fn Trail.is_thinned_from(
-  self,
-  before: Trail,
-  window_start: Int,
-  threshold: Threshold,
-) -> Bool {
+pub spec fn Trail.is_thinned_from(self, before: Trail, sieve: Sieve) -> Bool {
   @last_seen == before.last_seen
     and @counted == before.counted
-    and @samples.all(sample => sample.survives(window_start, threshold))
+    and @samples.all(sample => sample.survives(sieve))
     and @samples.all(sample => before.samples.any(earlier => is_same_mark(earlier, sample)))
     and @samples.all(
       sample => longest_from(@samples, sample.period) == longest_from(before.samples, sample.period)
     )
     and every sample in before.samples {
-      if sample.survives(window_start, threshold) { @holds(sample.period, sample.priority) }
+      if sample.survives(sieve) { @holds(sample.period, sample.priority) }
     }
 }
 
-pub spec fn Trail.is_below(self, threshold: Threshold) -> Bool {
-  @samples.all(sample => sample.priority < threshold)
+pub spec fn Trail.survivor_count(self, sieve: Sieve) -> Int {
+  @samples.count(sample => sample.survives(sieve))
 }
 
-pub spec fn Trail.survivor_count(self, window_start: Int, threshold: Threshold) -> Int {
-  @samples.count(sample => sample.survives(window_start, threshold))
+pub spec fn Trail.count_in(self, area: Area) -> Int {
+  @samples.count(sample => area.has(sample.period, sample.priority))
 }

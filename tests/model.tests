@@ -43,13 +43,14 @@ fn Model.draw(self, key: Int, period: Int) -> F64 { draw(hash_number(key, @seed)
 fn Model.is_sampled(self, key: Int, period: Int) -> Bool { @draw(key, period) < @rate(period) }
 
 fn Model.see(edit self, key: Int) {
-  if not @seen.has((key, @now)) and @is_sampled(key, @now) {
+  is_new = not @seen.has((key, @now))
+  @seen.add((key, @now))
+  if is_new and @is_sampled(key, @now) {
     @samples.push((key, @now))
     @keys.push_unique(key)
     if @samples.size > @settings.capacity { @make_room() }
   }
 
-  @seen.add((key, @now))
   wanted = @seen.count(((name, period)) => {
     period >= @periods().first and @draw(name, period) < @settings.rate
   })
@@ -57,13 +58,37 @@ fn Model.see(edit self, key: Int) {
   if 4 * wanted > 3 * @settings.capacity { @last_crowded = @now }
 }
 
-// Drops the expired samples, and then lowers the rate until three quarters of the capacity is used.
+// The draws of the period's samples, from the lowest.
+fn Model.draws_in(self, period: Int) -> List<F64> {
+  @samples.filter(((_, each)) => each == period).map(((key, _)) => @draw(key, period)).sorted()
+}
+
+// How many samples the period would have at the requested rate.
+fn Model.wanted_in(self, period: Int) -> Int {
+  @seen.count(((key, each)) => each == period and @draw(key, period) < @settings.rate)
+}
+
+// Drops the expired samples. Each period's share of the rest is safe, and of the others, those with
+// the highest draws go until three quarters of the capacity is used.
 fn Model.make_room(edit self) {
   window = @periods()
   live = @samples.filter(((_, period)) => period >= window.first)
-  draws = live.map(((key, period)) => @draw(key, period)).sorted()
-  if draws.get((3 * @settings.capacity).ceil_div(4)) is some(rate) {
-    for period in window.first..=window.last { @lowered_rates[period] = min(@rate(period), rate) }
+  share = @settings.capacity / (2 * @settings.window)
+  var spare = List<F64>()
+  for period in window.first..=window.last {
+    draws = @draws_in(period)
+    spare.extend(draws[min(share, draws.size)..])
+  }
+
+  excess = live.size - (3 * @settings.capacity).ceil_div(4)
+  if excess > 0 {
+    common = spare.sorted()[spare.size - excess]
+    for period in window.first..=window.last {
+      if @wanted_in(period) > share {
+        floor = if share == 0 { 0.0 } else { @draws_in(period).get(share) else 1.0 }
+        @lowered_rates[period] = min(@rate(period), max(common, floor))
+      }
+    }
   }
 
   @samples = live.filter(((key, period)) => @is_sampled(key, period))
@@ -193,7 +218,7 @@ fn expect_honest_rates(report: Report<Int>, model: Model) {
   }
 
   rates = report.stretches.map(stretch => stretch.rate)
-  expect rates.is_sorted() and rates.all(rate => rate <= model.settings.rate)
+  expect rates.all(rate => rate <= model.settings.rate)
   expect report.stretches.sum(each => each.periods.last - each.periods.first + 1)
     == model.now - model.periods().first + 1
 

@@ -20,12 +20,14 @@ fn Schedule.has(self, night: Int) -> Bool {
 
 fn hash_number(key: Int, seed: u64) -> u64 { u64.wrap(key) ^ seed }
 
-// Lowers the rate to about 1%, and stops when that has just made room for the remaining nights.
-fn flood(edit tracker: Tracker<Int>, night: Int) {
-  var key = 0
-  while key < 75 * capacity or 4 * tracker.sample_count > 3 * capacity {
-    tracker.observe(key, night)
-    key += 1
+// Lasts from the first night to this one, and lowers their rate to about 1%. It stops when that has
+// just made room for the remaining nights.
+fn flood(edit tracker: Tracker<Int>, night: Int, last_night: Int) {
+  var count = 0
+  while count < 75 * capacity / last_night
+      or (night == last_night and 4 * tracker.sample_count > 3 * capacity) {
+    tracker.observe(count * nights + night, night)
+    count += 1
   }
 }
 
@@ -40,7 +42,7 @@ fn watch(schedule: Schedule, onset: Int, flood_night: Int, seed: u64) -> (Findin
       truth += 1
     }
 
-    if night == flood_night { flood(edit tracker, night) }
+    if night <= flood_night { flood(edit tracker, night, flood_night) }
   }
 
   finding = tracker.report(1).findings[0]

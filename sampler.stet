@@ -1,0 +1,130 @@
+// Knows each period's threshold. A period starts with the one that the user asked for, so the rate
+// recovers as soon as there's room, and can only fall from there.
+import ./cuts { Cuts }
+import ./report { Periods, Stretch }
+import ./sampling { Rate, Threshold, priority_count, rate_of, threshold_for }
+import ./sieve { PerPeriod, Sieve }
+
+pub type Sampler {
+  pub readonly requested: Threshold,
+
+  // If periods have a share, each has its own threshold. Otherwise they're cut together.
+  pub readonly own: PerPeriod = PerPeriod {},
+  pub readonly cuts: Cuts,
+}
+
+// Periods that all have one threshold.
+pub data Span { periods: Periods, threshold: Threshold }
+
+pub fn Sampler.new(rate: Rate) -> Sampler {
+  claim result.is_new() and (rate_of(result.requested) - rate).abs() <= 1e-15
+  claim if rate == 1.0 { result.requested == priority_count }
+
+  Sampler { requested: threshold_for(rate), cuts: Cuts.new() }
+}
+
+pub fn Sampler.current_threshold(self, now: Int) -> Threshold {
+  claim if @cuts.end_by(now) { result == @threshold_in(now) }
+
+  min(@own_threshold(now), @cuts.current_threshold(now))
+}
+
+fn Sampler.own_threshold(self, period: Int) -> Threshold {
+  min(@requested, @own.get(period) else priority_count)
+}
+
+// Notes that the window's last period has a sample.
+pub fn Sampler.note_sample(edit self, window: Periods) {
+  proved require @is_up_to(window)
+
+  claim @is_up_to(window) and @has_same_rates(old self, window)
+
+  @cuts.note_sample(window)
+}
+
+// Holds each period of the window that has had a sample to the sieve's threshold, if that's lower.
+pub fn Sampler.lower(edit self, window: Periods, sieve: Sieve) {
+  proved require @is_up_to(window) and @cuts.has_sample(window.last) and sieve.fits(window)
+
+  claim @is_up_to(window) and @requested == old @requested
+  claim identical(@cuts.sampled, old @cuts.sampled)
+  claim every period in window.first..=window.last {
+    before = (old self).threshold_in(period)
+    @threshold_in(period) == min(before, sieve.threshold_in(period))
+      or (@threshold_in(period) == before and not @cuts.has_sample(period))
+  }
+
+  claim every size: Int {
+    if (old self).remembers_at_most(size) and window.count() <= size { @remembers_at_most(size) }
+  }
+
+  if sieve.floors.thresholds.is_empty() { return @cuts.lower(window, sieve.common) }
+  thresholds: List<Threshold> = List.filled_by(window.count(), at => {
+    min(@own_threshold(window.first + at), sieve.threshold_in(window.first + at))
+  })
+
+  @own = PerPeriod { first: window.first, thresholds }
+}
+
+// Divides the window by the threshold with which it was sampled.
+pub fn Sampler.spans(self, window: Periods) -> List<Span> {
+  proved require @is_up_to(window)
+
+  claim result.size > 0 and result[0].periods.first == window.first
+  claim result[result.size - 1].periods.last == window.last
+  claim every i in 1..result.size { result[i].periods.first == result[i - 1].periods.last + 1 }
+  claim every span in result { @is_threshold_of(span) }
+
+  var spans = List<Span>(), first = window.first
+  loop {
+    span = @span_from(first, window.last)
+    if edit spans.last() is some(previous) and previous.threshold == span.threshold {
+      previous.periods.last = span.periods.last
+    } else {
+      spans.push(span)
+    }
+
+    if span.periods.last == window.last { return spans }
+    first = span.periods.last + 1
+  }
+}
+
+fn Sampler.span_from(self, first: Int, limit: Int) -> Span {
+  (cut, cut_until) = @cuts.threshold_from(first)
+  last = if @own.get(first) is none { min(cut_until, limit) } else { first }
+  Span { periods: Periods { first, last }, threshold: min(@own_threshold(first), cut) }
+}
+
+// The claims above are written in terms of these definitions, which are never compiled.
+
+// The lowest threshold that the period has been held to.
+pub spec fn Sampler.threshold_in(self, period: Int) -> Threshold {
+  min(@own_threshold(period), @cuts.threshold_in(period))
+}
+
+pub spec fn Sampler.has_same_rates(self, other: Sampler, window: Periods) -> Bool {
+  every period in window.first..=window.last { @threshold_in(period) == other.threshold_in(period) }
+}
+
+pub spec fn Sampler.is_threshold_of(self, span: Span) -> Bool {
+  every period in span.periods.first..=span.periods.last { span.threshold == @threshold_in(period) }
+}
+
+pub spec fn Sampler.is_rate_of(self, stretch: Stretch) -> Bool {
+  every period in stretch.periods.first..=stretch.periods.last {
+    stretch.rate == rate_of(@threshold_in(period))
+  }
+}
+
+// All that it knows is from this window or an earlier one.
+pub spec fn Sampler.is_up_to(self, window: Periods) -> Bool {
+  @cuts.end_by(window.last)
+    and (@own.thresholds.is_empty()
+      or (@own.first <= window.first and @own.first + @own.thresholds.size - 1 <= window.last))
+}
+
+pub spec fn Sampler.remembers_at_most(self, periods: Int) -> Bool {
+  @own.thresholds.size <= periods and @cuts.steps.size <= periods and @cuts.sampled.size <= periods
+}
+
+pub spec fn Sampler.is_new(self) -> Bool { @remembers_at_most(0) }
