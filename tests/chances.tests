@@ -32,3 +32,70 @@ test "a capacity of 1,000 states the chance to within 2%" {
   (stated, found) = means(1000, 10_000, 200)
   expect (stated / found).is_near(1.0, 0.02)
 }
+
+type Window = Int where 1 <= it <= 4
+type Capacity = Int where 1 <= it <= 16
+type Keys = Int where 1 <= it <= 8
+type Flood = nowhere | oldest | newest
+
+table Rate | value: F64 {
+  all      | 1.0
+  half     | 0.5
+  fifth    | 0.2
+}
+
+// The same few keys come in every period, for two windows. One period may have a flood of others.
+data Stream { window: Window, capacity: Capacity, rate: Rate, keys: Keys, flood: Flood }
+
+const runs = 1000
+const flood_size = 40
+
+// Returns the stated chance for one of the few keys, less the share of them that was found.
+fn excess(stream: Stream, run: Int) -> F64 {
+  Stream { window, capacity, rate, keys, flood } = stream
+  var tracker = Tracker<Int>.new(own_number, Settings { window, capacity, rate: rate.value })
+  first = 100 * run
+  for period in 1..=2 * window {
+    is_flooded = match flood {
+      :nowhere => false
+      :oldest => period == window + 1
+      :newest => period == 2 * window
+    }
+
+    for n in 0..keys + if is_flooded { flood_size } else { 0 } {
+      tracker.observe(first + n, period)
+    }
+  }
+
+  report = tracker.report(capacity)
+  found = report.findings.count(finding => finding.key < first + keys)
+  report.chance_of_detection(window) - F64(found) / F64(keys)
+}
+
+fn expect_no_overstatement(stream: Stream) {
+  var sum = 0.0, squares = 0.0
+  for run in 0..runs {
+    each = excess(stream, run)
+    sum += each
+    squares += each * each
+  }
+
+  // This allows four standard errors, and one run that happened to go the other way.
+  expect sum <= 4.0 * (squares - sum * sum / F64(runs) + 1.0).sqrt()
+}
+
+test "the chance isn't overstated, at any capacity or rate and wherever a flood is" (
+  stream: Stream,
+) {
+  set_time_limit(120s)
+  expect_no_overstatement(stream)
+}
+
+test "below a rate of 1, a tracker that missed every key doesn't promise too much" {
+  expect_no_overstatement(Stream { window: 1, capacity: 1, rate: :fifth, keys: 6, flood: :nowhere })
+}
+
+test "below a rate of 1, periods that a flood spared don't promise too much" {
+  capacity = each(2, 8)  // The shares are 0 and 1.
+  expect_no_overstatement(Stream { window: 4, capacity, rate: :fifth, keys: 4, flood: :newest })
+}
