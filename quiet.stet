@@ -254,7 +254,7 @@ fn Tracker.make_room(edit self, window: Periods) {
   var sieve = Sieve { window_start: window.first, common: priority_count }
   if live.size > target {
     share = @settings.capacity / 2 / @settings.window
-    sieve = shares.sieve_to_fit(live, window, share, target)
+    sieve = shares.sieve_to_fit(live, window, share, target, @sampler)
     @sampler.lower(window, sieve)
   }
 

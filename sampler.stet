@@ -29,7 +29,7 @@ pub fn Sampler.current_threshold(self, now: Int) -> Threshold {
   min(@own_threshold(now), @cuts.current_threshold(now))
 }
 
-fn Sampler.own_threshold(self, period: Int) -> Threshold {
+pub fn Sampler.own_threshold(self, period: Int) -> Threshold {
   min(@requested, @own.get(period) else priority_count)
 }
 

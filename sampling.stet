@@ -32,24 +32,26 @@ pub fn rate_of(threshold: Threshold) -> F64 {
   F64(threshold) / F64(priority_count)
 }
 
-// Returns the highest threshold under the limit that lets at most `room` of these priorities
-// through. Each pass halves the range and drops the priorities outside it, so it's about linear in
-// time.
-pub fn threshold_to_fit(
-  take priorities: List<Priority>,
-  room: Size,
-  limit: Threshold,
-) -> Threshold {
-  proved require priorities.size > room and priorities.all(priority => priority < limit)
+// Returns the lowest threshold that lets `room` of these priorities through. If priorities that tie
+// would take it past that, they're all held back.
+//
+// Any threshold up to the next priority would let the same ones through, but would stand for a
+// higher rate than they bear out: on average twice as high, if there's room for only one.
+//
+// Each pass halves the range and drops the priorities outside it, so it's about linear in time.
+pub fn threshold_to_fit(take priorities: List<Priority>, room: Size) -> Threshold {
+  proved require priorities.size >= room
 
-  claim result < limit and (old priorities).count(priority => priority < result) <= room
-  claim (old priorities).count(priority => priority <= result) > room
+  spec all = old priorities
+  claim all.count(priority => priority < result) <= room
+  claim all.count(priority => priority < result) == room
+    or all.count(priority => priority <= result) > room
+  claim result == 0 or all.count(priority => priority < result - 1) < room
 
-  spec all = priorities
-  var low: Threshold = 0, high = limit, passed = 0
-  while high - low > 1 {
-    invariant low < high <= limit and 0 <= passed <= room
-    invariant passed + priorities.size > room
+  if room == 0 { return 0 }
+  var low: Threshold = 0, high: Threshold = priority_count, passed = 0
+  while high - low > 1 and priorities.size > 1 {
+    invariant low < high and 0 <= passed < room <= passed + priorities.size
     invariant priorities.all(priority => low <= priority < high)
     invariant every bound in low..=high {
       all.count(priority => priority < bound)
@@ -58,10 +60,9 @@ pub fn threshold_to_fit(
 
     decreases high - low
 
-    if priorities.size == 1 { return priorities[0] }
     middle = low + (high - low) / 2
     below = priorities.count(priority => priority < middle)
-    if passed + below <= room {
+    if passed + below < room {
       priorities.retain(priority => priority >= middle)
       passed += below
       low = middle
@@ -71,5 +72,6 @@ pub fn threshold_to_fit(
     }
   }
 
-  low
+  // Those that are left are all the same.
+  if passed + priorities.size == room { priorities[0] + 1 } else { priorities[0] }
 }

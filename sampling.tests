@@ -1,12 +1,15 @@
-test "the threshold that fits is the first priority that doesn't" (priorities: List<Priority>) {
-  for room in 0..priorities.size {
-    expect threshold_to_fit(priorities, room, priority_count) == priorities.sorted()[room]
+test "the threshold is just above the last priority that fits" (priorities: List<Priority>) {
+  sorted = priorities.sorted()
+  expect threshold_to_fit(priorities, 0) == 0
+  for at, last in sorted {
+    is_tied = sorted.get(at + 1) == last
+    expect threshold_to_fit(priorities, at + 1) == if is_tied { last } else { last + 1 }
   }
 }
 
 test "priorities that tie are dropped together" {
-  expect threshold_to_fit([5, 9, 9, 9], 2, priority_count) == 9
-  expect threshold_to_fit([0, 0], 1, 1) == 0
+  expect threshold_to_fit([5, 9, 9, 9], 2) == 9
+  expect threshold_to_fit([0, 0], 1) == 0
 }
 
 test "even the smallest rate samples something" {

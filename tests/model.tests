@@ -58,6 +58,9 @@ fn Model.see(edit self, key: Int) {
   if 4 * wanted > 3 * @settings.capacity { @last_crowded = @now }
 }
 
+// The lowest rate that lets this draw through.
+fn just_above(highest: F64) -> F64 { highest + 1.0 / F64(1 << 53) }
+
 // The draws of the period's samples, from the lowest.
 fn Model.draws_in(self, period: Int) -> List<F64> {
   @samples.filter(((_, each)) => each == period).map(((key, _)) => @draw(key, period)).sorted()
@@ -82,10 +85,10 @@ fn Model.make_room(edit self) {
 
   excess = live.size - (3 * @settings.capacity).ceil_div(4)
   if excess > 0 {
-    common = spare.sorted()[spare.size - excess]
+    common = just_above(spare.sorted()[spare.size - excess - 1])
     for period in window.first..=window.last {
       if @wanted_in(period) > share {
-        floor = if share == 0 { 0.0 } else { @draws_in(period).get(share) else 1.0 }
+        floor = if share == 0 { 0.0 } else { just_above(@draws_in(period)[share - 1]) }
         @lowered_rates[period] = min(@rate(period), max(common, floor))
       }
     }
