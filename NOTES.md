@@ -1,9 +1,7 @@
 # Notes
 
 ## Open questions
-- **Should a tiny capacity be allowed?** Any from 1 is. But the lowered rate is read off the samples that
-  fit, and with few of them the stated chance runs high, against rule 6: by about 2% with a capacity of
-  100, and threefold with 1. The alternatives are a minimum capacity, or a margin on the chance.
+None.
 
 ## Rules that must always hold
 1. Repeating a key within one period never changes the summary.
@@ -12,8 +10,8 @@
 4. A key that turns up in more periods ranks above one that was only briefly busy, as far as they
    were counted.
 5. The tracker never holds more samples than its capacity.
-6. If memory forces the sampling rate down, the report says so, and doesn't overstate the chance of
-   detection.
+6. If memory forces the sampling rate down, the report says so. At any capacity, the stated chance of
+   detection is no higher than the share really found, on average over many streams.
 7. A refused sighting leaves the tracker exactly as it was.
 8. However busy other periods are, a period keeps its share of samples, or all of them if it has
    fewer. Keys with the same hash may stand or fall together.
@@ -25,6 +23,7 @@
   last four nights ranks above a weekly fault that also has four.
 - The rate may be lowered once the window's samples take over three quarters of the capacity, and
   never sooner.
+- A lowered rate is set just above the last sample that was kept, and not at the first that wasn't.
 - A new key gets an estimate like any other, since it can't be told from an old key that was missed.
   The ranking ignores estimates.
 - A key's estimate uses the rate from when it would have last appeared before it was followed, going

@@ -101,8 +101,21 @@ same hash stand or fall together.
 |-|-|
 | `findings`, `periods` | The keys, and the window, which is none until the first period. |
 | `is_rate_lowered` | Whether memory forced the rate down anywhere in the window. |
-| `stretches` | The rate at which each run of periods was sampled, oldest first. Rates may fall as well as rise. |
-| `chance_of_detection(n)` | The chance that a key which appeared in n periods is being followed, if those had the lowest rates. Such a key may still rank below `top`. It supposes that the hashes look random. With a tiny capacity it runs high: on average by about 2% at 100, 12% at 20 and over half at 4. |
+| `stretches` | The rate at which each run of periods was sampled, oldest first. Rates may fall as well as rise. Each has a `margin`, the part of its rate that the chance of detection doesn't count on. |
+| `chance_of_detection(n)` | The chance that a key which appeared in n periods is being followed, if those had the lowest rates. Such a key may still rank below `top`. It supposes that the hashes look random. On average over many streams it's no higher than the share that's found, and at a small capacity it runs low, as below. |
+
+For a key in every period of an evenly busy stream, the stated chance was lower than the share found
+by up to this much of that share:
+
+| Capacity | 1 | 4 | 10 | 20 | 100 | 1,000 |
+|-|-|-|-|-|-|-|
+| `rate` is 1 | 50% | 20% | 8% | 5% | 1% | 0.2% |
+| `rate` is below 1 | 75% | 45% | 30% | 20% | 7% | 2% |
+
+Below a `rate` of 1, a period can owe its rate to the keys that it missed. So once a rate was lowered
+or the tracker is three quarters full, the margin is 0.5 / √capacity, which is 0.16% by default. Once
+one was lowered, a period that still has the requested rate counts for only share / (share + 1) of
+it, or for the window's lowest rate if that's more. Otherwise the margin is 0.
 
 A sighting takes constant time on average, and a report looks at every followed key. With Int keys
 and the default capacity, bench/main.stet measured under 100 ns a sighting and about 5 ms a report.
@@ -151,7 +164,8 @@ These hold after any series of calls, and compare the tracker with a record of e
 
 ## What's only tested
 - `chance_of_detection` is compared with a plain product of the rates, and measured on thousands of
-  keys. The rates that it starts from are proved, but its arithmetic isn't.
+  keys, and over thousands of small trackers with drawn settings. The rates that it starts from are
+  proved, but not the margins, the arithmetic or that it isn't overstated.
 - The estimates are compared with a model that keeps every sighting. Their accuracy is measured on
   those same keys, and on faults that keep a schedule of up to a week while the rate falls and recovers.
 - The order of keys that tie on both count and absence is compared with the model too.

@@ -11,9 +11,10 @@ must only panic explicitly
 
 import ./estimate { Blind }
 import ./history { Sighting, appearances, is_exact, knows_absences, with_sighting }
+import ./margin { Load }
 import ./report
 import ./sampler { Sampler }
-import ./sampling { Priority, priority_count, priority_of, rate_of }
+import ./sampling { Priority, priority_count, priority_of }
 import ./shares
 import ./sieve { Area, Sieve, ties }
 import ./thinning
@@ -41,6 +42,12 @@ pub data Settings {
   // The most periods by which a sighting may be ahead of the current one. With none, it may be any.
   longest_step: Distance? = none,
 }
+
+// How many samples a period keeps, however busy the others are.
+fn Settings.share(self) -> Int { @capacity / 2 / @window }
+
+// How many samples a tracker keeps when it has to lower a rate.
+fn Settings.target(self) -> Int { @capacity - @capacity / 4 }
 
 // Periods can't go backward, since a late sighting can't be told from a repeat.
 pub data Late { period: Int, current: Int }
@@ -249,12 +256,11 @@ fn Tracker.make_room(edit self, window: Periods) {
   claim @periods == old @periods and @sample_count <= @settings.capacity
   claim identical(@sampler, old @sampler) or @was_lowered_to_fit(old self, window, 0)
 
-  target = @settings.capacity - @settings.capacity / 4
+  target = @settings.target()
   live = thinning.live_picks(@trails, window.first)
   var sieve = Sieve { window_start: window.first, common: priority_count }
   if live.size > target {
-    share = @settings.capacity / 2 / @settings.window
-    sieve = shares.sieve_to_fit(live, window, share, target, @sampler)
+    sieve = shares.sieve_to_fit(live, window, @settings.share(), target, @sampler)
     @sampler.lower(window, sieve)
   }
 
@@ -331,7 +337,13 @@ pub fn Tracker.report(self, top: Size) -> Report<K> {
     else return Report { periods: none, findings: [], is_rate_lowered: false, stretches: [] }
 
   spans = @sampler.spans(periods)
-  stretches = spans.map(span => Stretch { periods: span.periods, rate: rate_of(span.threshold) })
+  load = Load {
+    capacity: @settings.capacity,
+    share: @settings.share(),
+    is_crowded: @sample_count >= @settings.target(),
+  }
+
+  stretches = margin.with_margins(spans, @sampler.requested, load)
   Report {
     periods,
     findings: report.best(@findings(periods, estimate.blind_stretches(stretches)), top),

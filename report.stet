@@ -7,7 +7,16 @@ pub data Periods { first: Int, last: Int }
 pub fn Periods.count(self) -> Int { @last - @first + 1 }
 
 // Periods whose key and period pairs were all sampled at one rate, from 0 to 1.
-pub data Stretch { periods: Periods, rate: F64 }
+pub data Stretch {
+  periods: Periods,
+  rate: F64,
+
+  // The part of the rate, from 0 to 1, that the chance of detection doesn't count on. It's 0 unless
+  // the requested rate is below 1 and memory is short.
+  margin: F64 = 0.0,
+}
+
+fn Stretch.sure_rate(self) -> F64 { @rate * (1.0 - @margin) }
 
 pub data Finding<K> {
   key: K,
@@ -77,10 +86,10 @@ pub fn Report.chance_of_detection(self, appearances: Int) -> F64 {
 
   // This is a logarithm so that a tiny rate isn't lost by rounding 1 - rate.
   var log_of_miss = 0.0, left = appearances
-  for stretch in @stretches.sorted_by(each => each.rate) {
+  for stretch in @stretches.sorted_by(each => each.sure_rate()) {
     if left == 0 { break }
     tries = min(left, stretch.periods.count())
-    log_of_miss += F64(tries) * (-stretch.rate).log1p()
+    log_of_miss += F64(tries) * (-stretch.sure_rate()).log1p()
     left -= tries
   }
 

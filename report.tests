@@ -29,6 +29,12 @@ test "the lowest rates count first, wherever they lie" {
   expect chance(stretches, 4) == 1.0
 }
 
+test "a margin comes off its rate before the lowest are chosen" {
+  stretches = [stretch(1, 1, 0.2), Stretch { ..stretch(2, 2, 0.4), margin: 0.75 }]
+  expect chance(stretches, 1).is_near(0.1, 1e-12)
+  expect chance(stretches, 2).is_near(0.28, 1e-12)
+}
+
 test "a key can't have more tries than the window has periods" {
   expect chance([stretch(1, 2, 0.5)], Int.max_value()).is_near(0.75, 1e-12)
 }

@@ -36,6 +36,10 @@ fn Model.periods(self) -> Periods {
   Periods { first: @now - min(@now - @start, @settings.window - 1), last: @now }
 }
 
+fn Model.each_period(self) -> List<Int> {
+  List.filled_by(@periods().count(), at => @periods().first + at)
+}
+
 fn Model.rate(self, period: Int) -> F64 { @lowered_rates.get(period) else @settings.rate }
 
 fn Model.draw(self, key: Int, period: Int) -> F64 { draw(hash_number(key, @seed), period) }
@@ -231,25 +235,40 @@ fn expect_honest_rates(report: Report<Int>, model: Model) {
   }
 }
 
-// The chance that a key which appeared in just these periods had one of them sampled.
-fn Model.chance(self, periods: [Int]) -> F64 {
+// The chance that a key which appeared in periods with just these rates had one of them sampled.
+fn chance(rates: [F64]) -> F64 {
   var miss = 1.0
-  for period in periods { miss *= 1.0 - @rate(period) }
+  for rate in rates { miss *= 1.0 - rate }
   1.0 - miss
 }
 
+// The rate that the chance of detection may count on.
+fn Model.sure_rate(self, period: Int) -> F64 {
+  Settings { window, capacity, rate: requested, .. } = @settings
+  lowest = @each_period().map(each => @rate(each)).min() else requested
+  is_roomy = lowest == requested and 4 * @samples.size < 3 * capacity
+  if requested == 1.0 or is_roomy { return @rate(period) }
+  share = F64(capacity / (2 * window))
+  rate = if @rate(period) == requested {
+    max(lowest, requested * share / (share + 1.0))
+  } else {
+    @rate(period)
+  }
+
+  rate * (1.0 - 0.5 / F64(capacity).sqrt())
+}
+
 fn expect_honest_chances(report: Report<Int>, model: Model) {
-  window = List.filled_by(model.periods().count(), at => model.periods().first + at)
-  lowest_first = window.sorted_by(period => model.rate(period))
-  for count in 0..=window.size + 1 {
-    worst = model.chance(lowest_first.first_items(count))
+  lowest_first = model.each_period().map(period => model.sure_rate(period)).sorted()
+  for count in 0..=lowest_first.size + 1 {
+    worst = chance(lowest_first.first_items(count))
     expect report.chance_of_detection(count).is_near(worst, 1e-12)
   }
 
   // No key is promised a better chance than it had.
   for key in 0..6 {
-    periods = model.appearances(key)
-    expect report.chance_of_detection(periods.size) <= model.chance(periods) + 1e-12
+    rates = model.appearances(key).map(period => model.rate(period))
+    expect report.chance_of_detection(rates.size) <= chance(rates) + 1e-12
   }
 }
 
