@@ -52,7 +52,11 @@ pub fn Cuts.note_sample(edit self, window: Periods) {
   }
 
   // Runs have gaps between them, so about half of them go, which keeps the average cost constant.
-  if @sampled.size >= window.count() { @sampled.retain(run => run.last >= window.first) }
+  if @sampled.size >= window.count() {
+    @sampled.retain(run => run.last >= window.first)
+    proof pigeonhole_in_range(@sampled, run => run.last, window.first, now)
+  }
+
   @sampled.push(Periods { first: now, last: now })
 }
 

@@ -3,15 +3,15 @@ import ./report { Periods, Stretch }
 import ./trail { Evidence }
 
 // A stretch with a rate below 1. Only those can have hidden a key.
-pub data Blind { stretch: Stretch, blind_before: Int }
+pub data Blind { stretch: Stretch, blind_before: F64 }
 
 // Each also says how many periods the ones before it have, so that no key has to add them up.
 pub fn blind_stretches(stretches: [Stretch]) -> List<Blind> {
-  var blinds = List<Blind>(), blind_before = 0
+  var blinds = List<Blind>(), blind_before = 0.0
   for stretch in stretches {
     if stretch.rate == 1.0 { continue }
     blinds.push(Blind { stretch, blind_before })
-    blind_before += stretch.periods.count()
+    blind_before += F64(stretch.periods.count())
   }
 
   blinds
@@ -39,11 +39,11 @@ pub fn missed_periods(evidence: Evidence, window: Periods, blinds: [Blind]) -> F
     else return 0.0
   rate = due.stretch.rate
   latest = earlier[earlier.size - 1]
-  unobserved =
-    latest.blind_before + min(latest.stretch.periods.count(), since - latest.stretch.periods.first)
+  since_latest = i128(since) - i128(latest.stretch.periods.first)
+  unobserved = latest.blind_before + F64(min(i128(latest.stretch.periods.count()), since_latest))
 
   // The first appearance is why the key is followed, so it says nothing about the key's pace.
   followed = Periods { first: since, last: window.last }
   pace = F64(evidence.periods - 1) / F64(followed.count())
-  min(pace * F64(unobserved), (1.0 - rate) / rate)
+  min(pace * unobserved, (1.0 - rate) / rate)
 }

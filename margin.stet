@@ -11,6 +11,11 @@ import ./sampler { Span }
 pub data Load { capacity: Int, share: Int, is_crowded: Bool }
 
 pub fn with_margins(spans: [Span], requested: Threshold, load: Load) -> List<Stretch> {
+  claim result.size == spans.size
+  claim every i in 0..spans.size {
+    result[i].periods == spans[i].periods and result[i].rate == rate_of(spans[i].threshold)
+  }
+
   lowest = spans.map(span => span.threshold).min() else requested
   spans.map(span => Stretch {
     periods: span.periods,

@@ -44,7 +44,11 @@ pub data Settings {
 }
 
 // How many samples a period keeps, however busy the others are.
-fn Settings.share(self) -> Int { @capacity / 2 / @window }
+fn Settings.share(self) -> Int {
+  claim result >= 0 and 2 * result * @window <= @capacity < 2 * (result + 1) * @window
+
+  @capacity / 2 / @window
+}
 
 // How many samples a tracker keeps when it has to lower a rate.
 fn Settings.target(self) -> Int { @capacity - @capacity / 4 }
@@ -89,6 +93,13 @@ pub type Tracker<K: Key + Copy + Owned> {
   // The window and the sampler are in step.
   claim if @periods is some(window) { window.count() <= @settings.window }
   claim if @periods is some(window) { @sampler.is_up_to(window) } else { @sampler.is_new() }
+  claim if @periods is some(window) {
+    every _, trail in @trails {
+      every sample in trail.samples {
+        sample.period < window.first or @sampler.cuts.has_sample(sample.period)
+      }
+    }
+  }
 
   // A rate of 1 asks for every pair.
   claim if @settings.rate == 1.0 { @sampler.requested == sampling.priority_count }
@@ -326,9 +337,7 @@ pub fn Tracker.report(self, top: Size) -> Report<K> {
   claim if @periods is some(window) {
     report.divides(result.stretches, window)
       and result.stretches.all(stretch => @sampler.is_rate_of(stretch))
-      and result.is_rate_lowered == any period in window.first..=window.last {
-        @sampler.threshold_in(period) < @sampler.requested
-      }
+      and result.is_rate_lowered == @sampler.is_lowered(window)
   } else {
     result.stretches.is_empty() and not result.is_rate_lowered
   }
@@ -504,9 +513,7 @@ spec fn Tracker.has_no_stray_sample(self, window: Periods) -> Bool {
 spec fn Tracker.are_chosen(self, key: K, samples: [Sample], window: Periods) -> Bool {
   every sample in samples {
     if sample.period >= window.first {
-      sample.priority == priority_of(@hash(key), sample.period)
-        and @is_chosen(key, sample.period)
-        and @sampler.cuts.has_sample(sample.period)
+      sample.priority == priority_of(@hash(key), sample.period) and @is_chosen(key, sample.period)
     }
   }
 }

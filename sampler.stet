@@ -37,7 +37,10 @@ pub fn Sampler.own_threshold(self, period: Int) -> Threshold {
 pub fn Sampler.note_sample(edit self, window: Periods) {
   proved require @is_up_to(window)
 
-  claim @is_up_to(window) and @has_same_rates(old self, window)
+  claim @is_up_to(window) and @requested == old @requested and @has_same_rates(old self, window)
+  claim every period in window.first..=window.last {
+    @cuts.has_sample(period) == (period == window.last or (old @cuts).has_sample(period))
+  }
 
   @cuts.note_sample(window)
 }
@@ -48,11 +51,7 @@ pub fn Sampler.lower(edit self, window: Periods, sieve: Sieve) {
 
   claim @is_up_to(window) and @requested == old @requested
   claim identical(@cuts.sampled, old @cuts.sampled)
-  claim every period in window.first..=window.last {
-    before = (old self).threshold_in(period)
-    @threshold_in(period) == min(before, sieve.threshold_in(period))
-      or (@threshold_in(period) == before and not @cuts.has_sample(period))
-  }
+  claim every period in window.first..=window.last { @is_lowered_from(old self, sieve, period) }
 
   claim every size: Int {
     if (old self).remembers_at_most(size) and window.count() <= size { @remembers_at_most(size) }
@@ -74,10 +73,28 @@ pub fn Sampler.spans(self, window: Periods) -> List<Span> {
   claim result[result.size - 1].periods.last == window.last
   claim every i in 1..result.size { result[i].periods.first == result[i - 1].periods.last + 1 }
   claim every span in result { @is_threshold_of(span) }
+  claim result.any(span => span.threshold < @requested) == @is_lowered(window)
 
   var spans = List<Span>(), first = window.first
   loop {
-    span = @span_from(first, window.last)
+    invariant window.first <= first <= window.last
+    invariant every span in spans { @is_threshold_of(span) }
+    invariant every span in spans {
+      window.first <= span.periods.first and span.periods.last < first
+    }
+
+    invariant if spans.is_empty() {
+      first == window.first
+    } else {
+      spans[0].periods.first == window.first and spans[spans.size - 1].periods.last + 1 == first
+    }
+
+    invariant every i in 1..spans.size { spans[i].periods.first == spans[i - 1].periods.last + 1 }
+    invariant spans.any(span => span.threshold < @requested)
+      == any period in window.first..first { @threshold_in(period) < @requested }
+
+    span = @span_from(first, window)
+    prove span.threshold == @threshold_in(first)
     if edit spans.last() is some(previous) and previous.threshold == span.threshold {
       previous.periods.last = span.periods.last
     } else {
@@ -89,9 +106,14 @@ pub fn Sampler.spans(self, window: Periods) -> List<Span> {
   }
 }
 
-fn Sampler.span_from(self, first: Int, limit: Int) -> Span {
+fn Sampler.span_from(self, first: Int, window: Periods) -> Span {
+  proved require @is_up_to(window) and window.first <= first <= window.last
+
+  claim result.periods.first == first and result.periods.last <= window.last
+  claim @is_threshold_of(result)
+
   (cut, cut_until) = @cuts.threshold_from(first)
-  last = if @own.get(first) is none { min(cut_until, limit) } else { first }
+  last = if @own.get(first) is none { min(cut_until, window.last) } else { first }
   Span { periods: Periods { first, last }, threshold: min(@own_threshold(first), cut) }
 }
 
@@ -102,8 +124,21 @@ pub spec fn Sampler.threshold_in(self, period: Int) -> Threshold {
   min(@own_threshold(period), @cuts.threshold_in(period))
 }
 
+pub spec fn Sampler.is_lowered(self, window: Periods) -> Bool {
+  any period in window.first..=window.last { @threshold_in(period) < @requested }
+}
+
 pub spec fn Sampler.has_same_rates(self, other: Sampler, window: Periods) -> Bool {
   every period in window.first..=window.last { @threshold_in(period) == other.threshold_in(period) }
+}
+
+pub spec fn Sampler.is_lowered_from(self, before: Sampler, sieve: Sieve, period: Int) -> Bool {
+  @threshold_in(period)
+    == if sieve.floors.thresholds.is_empty() and not before.cuts.has_sample(period) {
+      before.threshold_in(period)
+    } else {
+      min(before.threshold_in(period), sieve.threshold_in(period))
+    }
 }
 
 pub spec fn Sampler.is_threshold_of(self, span: Span) -> Bool {

@@ -73,5 +73,18 @@ pub fn threshold_to_fit(take priorities: List<Priority>, room: Size) -> Threshol
   }
 
   // Those that are left are all the same.
+  spec last = priorities[0]
+  prove priorities.all(priority => priority == last) and low <= last < high
+  prove all.count(priority => priority < last) == passed
+  spec next = last + 1
+  prove priorities.count(priority => priority < next) == priorities.size
+  prove every bound in low..=high {
+    if bound > last {
+      all.count(priority => priority < bound) == passed + priorities.size
+    }
+  }
+
+  prove all.count(priority => priority < next) == passed + priorities.size
+  prove all.count(priority => priority <= last) == passed + priorities.size
   if passed + priorities.size == room { priorities[0] + 1 } else { priorities[0] }
 }

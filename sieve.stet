@@ -36,7 +36,7 @@ pub spec fn Sieve.kept_count(self, picks: [Pick]) -> Int {
 }
 
 // The samples from `first` to `last` whose priorities are at least `low` and less than `high`.
-pub data Area { first: Int, last: Int, low: Int, high: Int }
+pub spec data Area { first: Int, last: Int, low: Int, high: Int }
 
 pub spec fn Area.has(self, period: Int, priority: Int) -> Bool {
   @first <= period <= @last and @low <= priority < @high
@@ -44,6 +44,11 @@ pub spec fn Area.has(self, period: Int, priority: Int) -> Bool {
 
 pub spec fn Area.count(self, picks: [Pick]) -> Int {
   picks.count(pick => @has(pick.period, pick.priority))
+}
+
+// The period's samples that this threshold lets through.
+pub spec fn below(period: Int, threshold: Int) -> Area {
+  Area { first: period, last: period, low: 0, high: threshold }
 }
 
 // The window's samples that have just this priority, as they do if their keys have the same hash.
