@@ -143,15 +143,18 @@ These hold after any series of calls, and compare the tracker with a record of e
   sightings whose hashes come under that rate.
 - `is_rate_lowered` is true exactly when some period of the window was sampled at less than the
   requested rate. The rate that stands for the requested one is within 1e-15 of it.
-- The rate is only lowered when the tracker is full, and no further than it takes to fit the live
-  samples in three quarters of the capacity.
+- A rate is only lowered when the tracker is full, and its live samples take over three quarters of
+  the capacity. No more of them go than it takes to fit in that, apart from any that tie.
+- However busy the others are, a period keeps the requested rate unless it has had more samples than
+  its share. If it has, its rate still lets its share of them through, unless the next ones tie and
+  would take it past that.
 
 **The window and memory**
 - The window moves as described. A period is refused as late exactly when it's before the current
   one, and a sighting as too far ahead exactly when it's more than `longest_step` after it. Nothing
   else is refused, and a refusal changes nothing.
-- After each call, the tracker holds no more samples than its capacity, and remembers no more
-  lowered rates than `window`.
+- After each call, the tracker holds no more samples than its capacity, and each of the three lists
+  in which it remembers rates has no more entries than `window`.
 - No stream makes the tracker panic, short of overflowing a 64-bit count of sightings or samples.
 
 ### Where the proofs stop
@@ -168,6 +171,8 @@ These hold after any series of calls, and compare the tracker with a record of e
   proved, but not the margins, the arithmetic or that it isn't overstated.
 - The estimates are compared with a model that keeps every sighting. Their accuracy is measured on
   those same keys, and on faults that keep a schedule of up to a week while the rate falls and recovers.
+- That the busier periods get a common rate, and that it's just above the last sample kept, is
+  compared with the model.
 - The order of keys that tie on both count and absence is compared with the model too.
 
 The model also checks each finding, each rate and `sample_count`. It's given repeats, negative periods

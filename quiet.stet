@@ -16,7 +16,7 @@ import ./report
 import ./sampler { Sampler }
 import ./sampling { Priority, priority_count, priority_of }
 import ./shares
-import ./sieve { Area, Sieve, ties }
+import ./sieve { Area, Pick, Sieve, below, ties }
 import ./thinning
 import ./trail { Sample, Trail }
 
@@ -83,6 +83,9 @@ pub type Tracker<K: Key + Copy + Owned> {
 
   // Every key and period pair that was ever observed, once each. Only the proofs have this.
   seen: ProofOnly<List<Sighting<K>>> = proof_only([]),
+
+  // Every sample that was ever taken, even if it has been dropped. Only the proofs have this too.
+  taken: ProofOnly<List<Pick>> = proof_only([]),
 }
   // The trails agree with what was observed.
   claim every sighting in @seen { @periods is some(window) and sighting.period <= window.last }
@@ -98,6 +101,17 @@ pub type Tracker<K: Key + Copy + Owned> {
       every sample in trail.samples {
         sample.period < window.first or @sampler.cuts.has_sample(sample.period)
       }
+    }
+  }
+
+  // However busy the other periods are, each keeps its share of the samples that it was given.
+  claim if @periods is some(window) {
+    shares.keeps_shares(@sampler, @taken, window, @settings.share())
+  }
+  claim every area: Area { thinning.count_in(@trails, area) <= area.count(@taken) }
+  claim if @periods is some(window) {
+    every period in window.first..=window.last {
+      if @sampler.cuts.has_sample(period) { below(period, priority_count).count(@taken) > 0 }
     }
   }
 
@@ -131,7 +145,7 @@ pub type Tracker<K: Key + Copy + Owned> {
 
 // The hash only has to tell keys apart. The tracker mixes it, and adds the period.
 pub fn Tracker.new(take hash: fn(K) -> u64, settings: Settings) -> Tracker<K> {
-  claim result.seen.size == 0 and result.is_faithful()
+  claim result.seen.size == 0 and result.taken.size == 0 and result.is_faithful()
   claim result.periods is none and result.sample_count == 0 and identical(result.settings, settings)
   claim identical(result.hash, old hash) and result.sampler.is_new()
   claim (sampling.rate_of(result.sampler.requested) - settings.rate).abs() <= 1e-15
@@ -208,11 +222,20 @@ fn Tracker.record(edit self, key: K, window: Periods) -> Bool {
   claim identical(self, Tracker {
     ..old self,
     seen: @seen,
+    taken: @taken,
     sampler: @sampler,
     trails: @trails,
     sample_count: @sample_count,
   })
 
+  claim identical(
+    @taken,
+    if result {
+      old @taken + [Pick { period: window.last, priority: priority_of(@hash(key), window.last) }]
+    } else {
+      old @taken
+    },
+  )
   claim @sample_count == old @sample_count + if result { 1 } else { 0 }
   claim @sampler.requested == old @sampler.requested
     and @sampler.has_same_rates(old @sampler, window)
@@ -244,11 +267,13 @@ fn Tracker.record(edit self, key: K, window: Periods) -> Bool {
     }
 
     if priority >= threshold { return false }
+    @taken = proof_only(@taken + [Pick { period, priority }])
   } else {
     // A repeat is turned away here too, since the threshold never rises within a period.
     priority = priority_of(@hash(key), period)
     if priority >= threshold { return false }
     @trails[key] = Trail.new(period, priority)
+    @taken = proof_only(@taken + [Pick { period, priority }])
   }
 
   @sampler.note_sample(window)
@@ -264,6 +289,7 @@ fn Tracker.make_room(edit self, window: Periods) {
   claim if (old self).lacks_no_sample(window) { @lacks_no_sample(window) }
   claim if (old self).has_no_stray_sample(window) { @has_no_stray_sample(window) }
   claim identical(@seen, old @seen) and identical(@settings, old @settings)
+  claim identical(@taken, old @taken)
   claim @periods == old @periods and @sample_count <= @settings.capacity
   claim identical(@sampler, old @sampler) or @was_lowered_to_fit(old self, window, 0)
 
@@ -272,7 +298,27 @@ fn Tracker.make_room(edit self, window: Periods) {
   var sieve = Sieve { window_start: window.first, common: priority_count }
   if live.size > target {
     sieve = shares.sieve_to_fit(live, window, @settings.share(), target, @sampler)
+    spec before = @sampler
     @sampler.lower(window, sieve)
+    proof shares.lowering_keeps_shares(
+      before,
+      @sampler,
+      sieve,
+      live,
+      @taken,
+      window,
+      @settings.share(),
+    )
+  }
+
+  // Whether or not a rate was lowered, the samples that survive are those that are still chosen.
+  prove every period in window.first..=window.last {
+    if (old @sampler).cuts.has_sample(period) {
+      @sampler.threshold_in(period)
+        == min((old @sampler).threshold_in(period), sieve.threshold_in(period))
+    } else {
+      @sampler.threshold_in(period) <= (old @sampler).threshold_in(period)
+    }
   }
 
   @sample_count = thinning.thin_trails(edit @trails, sieve)
@@ -345,20 +391,50 @@ pub fn Tracker.report(self, top: Size) -> Report<K> {
   periods = @periods
     else return Report { periods: none, findings: [], is_rate_lowered: false, stretches: [] }
 
-  spans = @sampler.spans(periods)
+  (stretches, is_rate_lowered) = @rates(periods)
+  findings = report.best(@findings(periods, estimate.blind_stretches(stretches)), top)
+
+  // At the full rate every sighting is a sample, so a key has none from before it was followed.
+  prove if @is_faithful() and @settings.rate == 1.0 and not is_rate_lowered {
+    every finding in findings {
+      appearances(@seen, finding.key, finding.followed_since)
+        == appearances(@seen, finding.key, periods.first)
+    }
+  } by {
+    prove every sighting in @seen {
+      sighting.period < periods.first or @is_sampled(sighting.key, sighting.period)
+    }
+
+    prove every finding in findings {
+      periods.first <= finding.followed_since and every sighting in @seen {
+        if sighting.key == finding.key and sighting.period >= periods.first {
+          sighting.period >= finding.followed_since
+        }
+      }
+    }
+  }
+
+  Report { periods, findings, is_rate_lowered, stretches }
+}
+
+// Returns the window's stretches, and whether any has less than the requested rate.
+fn Tracker.rates(self, window: Periods) -> (List<Stretch>, Bool) {
+  proved require @periods == window
+
+  claim report.divides(result.0, window) and result.0.all(stretch => @sampler.is_rate_of(stretch))
+  claim result.1 == @sampler.is_lowered(window)
+
+  spans = @sampler.spans(window)
   load = Load {
     capacity: @settings.capacity,
     share: @settings.share(),
     is_crowded: @sample_count >= @settings.target(),
   }
 
-  stretches = margin.with_margins(spans, @sampler.requested, load)
-  Report {
-    periods,
-    findings: report.best(@findings(periods, estimate.blind_stretches(stretches)), top),
-    is_rate_lowered: spans.any(span => span.threshold < @sampler.requested),
-    stretches,
-  }
+  (
+    margin.with_margins(spans, @sampler.requested, load),
+    spans.any(span => span.threshold < @sampler.requested),
+  )
 }
 
 // One finding for each followed key, in the order in which they were taken in.

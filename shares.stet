@@ -3,7 +3,7 @@
 import ./report { Periods }
 import ./sampler { Sampler }
 import ./sampling { Priority, Threshold, priority_count, threshold_to_fit }
-import ./sieve { PerPeriod, Pick, Sieve, below, ties }
+import ./sieve { Area, PerPeriod, Pick, Sieve, below, ties }
 
 // Returns a sieve that keeps as many of these samples as fit in the room.
 pub fn sieve_to_fit(
@@ -17,11 +17,7 @@ pub fn sieve_to_fit(
   proved require live.all(pick => window.first <= pick.period <= window.last)
 
   claim result.window_start == window.first and result.fits(window)
-  claim result.floors.thresholds.is_empty() == (share == 0)
-  claim share == 0 or every period in window.first..=window.last {
-    is_fair_floor(result.threshold_in(period), live, period, share, sampler)
-  }
-
+  claim is_fair(result, live, window, share, sampler)
   claim result.kept_count(live) <= room
   claim any priority: Priority {
     result.kept_count(live) + ties(window, priority).count(live) > room
@@ -106,21 +102,39 @@ fn by_period(live: [Pick], window: Periods) -> List<List<Priority>> {
 
 // Claims are written in terms of these definitions, which are never compiled.
 
+// Given every sample that was ever taken: a period whose rate was lowered had more than its share,
+// and its rate still lets that many through.
+pub spec fn keeps_shares(sampler: Sampler, taken: [Pick], window: Periods, share: Int) -> Bool {
+  every period in window.first..=window.last {
+    threshold = sampler.threshold_in(period)
+    threshold == sampler.requested
+      or (below(period, priority_count).count(taken) > share
+        and lets_through(threshold, taken, period, share))
+  }
+}
+
 // At least this many of the period's samples pass, unless the first ones that don't are a tie, and
 // would take it past that.
-pub spec fn lets_through(threshold: Int, picks: [Pick], period: Int, count: Int) -> Bool {
+spec fn lets_through(threshold: Int, picks: [Pick], period: Int, count: Int) -> Bool {
   below(period, threshold).count(picks) >= count
     or below(period, threshold + 1).count(picks) > count
 }
 
-// The floor stops nothing, or else the period has had more than its share, and keeps that.
-pub spec fn is_fair_floor(
-  floor: Int,
+pub spec fn is_fair(
+  sieve: Sieve,
   live: [Pick],
-  period: Int,
+  window: Periods,
   share: Int,
   sampler: Sampler,
 ) -> Bool {
+  sieve.floors.thresholds.is_empty() == (share == 0)
+    and (share == 0 or every period in window.first..=window.last {
+      is_fair_floor(sieve.threshold_in(period), live, period, share, sampler)
+    })
+}
+
+// The floor stops nothing, or else the period has had more than its share, and keeps that.
+spec fn is_fair_floor(floor: Int, live: [Pick], period: Int, share: Int, sampler: Sampler) -> Bool {
   floor == priority_count
     or (lets_through(floor, live, period, share)
       and (below(period, priority_count).count(live) > share
@@ -153,4 +167,28 @@ proof fn shares_add_up(live: [Pick], sieve: Sieve, share: Int, count: Int) {
       == live.count(pick => pick.period < end - 1 and sieve.keeps(pick.period, pick.priority))
         + below(end - 1, sieve.threshold_in(end - 1)).count(live)
   }
+}
+
+// A sieve that's fair to the live samples is fair to all that were taken, since those include them.
+pub proof fn lowering_keeps_shares(
+  before: Sampler,
+  after: Sampler,
+  sieve: Sieve,
+  live: [Pick],
+  taken: [Pick],
+  window: Periods,
+  share: Int,
+) {
+  require keeps_shares(before, taken, window, share) and is_fair(sieve, live, window, share, before)
+  require after.requested == before.requested
+  require every period in window.first..=window.last {
+    after.is_lowered_from(before, sieve, period)
+      and (not before.cuts.has_sample(period) or below(period, priority_count).count(taken) > 0)
+  }
+
+  require every area: Area {
+    if area.first >= window.first { area.count(live) <= area.count(taken) }
+  }
+
+  claim keeps_shares(after, taken, window, share)
 }

@@ -9,6 +9,7 @@ pub fn thin_trails<K: Key + Copy>(edit trails: Map<K, Trail>, sieve: Sieve) -> I
 
   claim result == held_count(trails)
   claim result == survivor_count(old trails, sieve)
+  claim every area: Area { count_in(trails, area) <= count_in(old trails, area) }
   claim every key, trail in trails {
     (old trails).get(key) is some(before) and trail.is_thinned_from(before, sieve)
   }
@@ -21,6 +22,7 @@ pub fn thin_trails<K: Key + Copy>(edit trails: Map<K, Trail>, sieve: Sieve) -> I
   spec before = trails
   prove survivor_count(before, sieve) == survivor_count(old trails, sieve)
   prove survivor_count(old trails, sieve) <= held_count(old trails)
+  prove every area: Area { count_in(before, area) <= count_in(old trails, area) }
   var sample_count = 0
   for at in 0..trails.size {
     invariant trails.size == before.size and trails.keys() == before.keys()
@@ -29,6 +31,7 @@ pub fn thin_trails<K: Key + Copy>(edit trails: Map<K, Trail>, sieve: Sieve) -> I
       trails.value_at(i).is_thinned_from(before.value_at(i), sieve)
     }
 
+    invariant every area: Area { count_in(trails, area) <= count_in(before, area) }
     invariant sample_count == before.values()[..at].sum(trail => trail.survivor_count(sieve))
 
     edit trail = trails.value_at(at)

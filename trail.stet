@@ -114,6 +114,7 @@ pub fn Trail.thin(edit self, sieve: Sieve) {
 
   claim @is_thinned_from(old self, sieve)
   claim @samples.size == (old self).survivor_count(sieve)
+  claim every area: Area { @count_in(area) <= (old self).count_in(area) }
 
   if @samples.size == 1 or @samples.all(sample => sample.survives(sieve)) { return }
 
@@ -122,6 +123,11 @@ pub fn Trail.thin(edit self, sieve: Sieve) {
   for at, sample in @samples {
     invariant every mark in kept {
       longest_from(kept, mark.period) == longest_from(@samples[..at], mark.period)
+    }
+
+    invariant every area: Area {
+      kept.count(each => area.has(each.period, each.priority))
+        <= @samples[..at].count(each => area.has(each.period, each.priority))
     }
 
     invariant every mark in kept { at > 0 and mark.period <= @samples[at - 1].period }
