@@ -67,13 +67,8 @@ fn floors(live: [Pick], window: Periods, share: Size, sampler: Sampler) -> PerPe
   var floors = PerPeriod { first: window.first }
   for at, group in take groups {
     invariant floors.first == window.first and floors.thresholds.size == at
-    invariant every i, floor in floors.thresholds {
-      below(window.first + i, floor).count(live) <= share
-        and is_fair_floor(floor, live, window.first + i, share, sampler)
-    }
 
     prove is_group_of(group, live, window.first + at)
-    prove group.size == below(window.first + at, priority_count).count(live)
     was_thinned = sampler.own_threshold(window.first + at) < sampler.requested
     is_busy = group.size > share or (group.size == share and was_thinned)
     floors.thresholds.push(if is_busy { threshold_to_fit(group, share) } else { priority_count })

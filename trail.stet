@@ -121,6 +121,7 @@ pub fn Trail.thin(edit self, sieve: Sieve) {
   // This is a new list so that a key doesn't keep the memory of samples that it no longer has.
   var kept = List<Sample>()
   for at, sample in @samples {
+    // A dropped sample's absence passes to the one before it, so none is forgotten.
     invariant every mark in kept {
       longest_from(kept, mark.period) == longest_from(@samples[..at], mark.period)
     }
