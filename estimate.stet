@@ -24,6 +24,9 @@ pub fn missed_periods(evidence: Evidence, window: Periods, blinds: [Blind]) -> F
   proved require window.first <= evidence.followed_since <= window.last and evidence.periods >= 1
   proved require evidence.longest_gap >= 0
 
+  // Most keys were counted once, and have no pace.
+  if evidence.periods == 1 { return 0.0 }
+
   // The rate may have recovered while the key was between two appearances. So the rate that counts
   // is the one from when it would have last appeared, going by the longest gap that it has left.
   // If that period was sampled in full, the key may have come after a shorter gap.

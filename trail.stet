@@ -74,8 +74,13 @@ pub fn Trail.add(edit self, period: Int, sampled: Priority?) {
         + if sampled is some(priority) and area.has(period, priority) { 1 } else { 0 }
   }
 
-  edit newest = @samples[@samples.size - 1]
-  newest.longest_absence = max(newest.longest_absence, periods_between(@last_seen, period))
+  // A key that comes in every period seldom has to fetch its list.
+  absence = periods_between(@last_seen, period)
+  if absence > 0 {
+    edit newest = @samples[@samples.size - 1]
+    newest.longest_absence = max(newest.longest_absence, absence)
+  }
+
   if sampled is some(priority) {
     @samples.push(Sample { period, priority, counted_before: @counted })
   }
