@@ -85,7 +85,7 @@ same hash stand or fall together.
 | Setting | Meaning |
 |-|-|
 | `window` | How many periods a report covers, ending with the current one. At least 1. It never reaches back before the first period that the tracker was given. |
-| `capacity` | The most samples to hold, 100,000 by default. At least 1. To be sure that the rate isn't lowered, give it 4/3 of the samples in a window. Allow about 250 bytes for each, plus what its key owns. `tracker.sample_count` says how many are held. |
+| `capacity` | The most samples to hold, 100,000 by default. At least 1. To be sure that the rate isn't lowered, give it 4/3 of the samples in a window. Allow about 300 bytes for each, plus what its key owns. `tracker.sample_count` says how many are held. |
 | `rate` | The share of pairs to sample while there's room: above 0 and at most 1, which is the default. |
 | `longest_step` | The most periods by which a sighting may be ahead of the current one: 0 or more, or none, which is the default, for no limit. The first period of all may be anything. |
 
@@ -114,14 +114,16 @@ by up to this much of that share:
 
 Below a `rate` of 1, a period can owe its rate to the keys that it missed. So once a rate was lowered
 or the tracker is three quarters full, the margin is 0.5 / √capacity, which is 0.16% by default. Once
-one was lowered, a period that still has the requested rate counts for only share / (share + 1) of
-it, or for the window's lowest rate if that's more. Otherwise the margin is 0.
+one was lowered, a period that still has the requested rate first counts for only share / (share + 1)
+of it, or for the window's lowest rate if that's more. Otherwise the margin is 0.
 
-A sighting takes constant time on average, and a report looks at every followed key. With Int keys
-and the default capacity, bench/main.stet measured under 100 ns a sighting and about 5 ms a report.
+A sighting takes constant time on average, and a report looks at every followed key and stretch. With
+Int keys and the default capacity, bench/main.stet measured under 100 ns a sighting and about 5 ms a
+report. A sighting took 200 to 300 ns with a share of 1, and a report of a million stretches 100 ms.
 
 ## What's proved
-These hold after any series of calls, and compare the tracker with a record of every sighting.
+These hold after any series of calls, and compare the tracker with a record of every sighting, and
+of every sample that it took.
 
 **Counts**
 - Repeating a key within one period leaves the whole tracker as it was, whatever came in between.

@@ -46,6 +46,8 @@ pub fn sieve_to_fit(
   set_aside = live.size - spare.size
   proof shares_add_up(live, sieve, share, window.count())
   prove set_aside == sieve.kept_count(live) and set_aside <= room
+
+  // If the room is filled exactly, any sample serves as the one that wouldn't fit.
   prove ties(window, live[0].priority).count(live) > 0
   sieve.common = threshold_to_fit(spare, room - set_aside)
   sieve
@@ -63,7 +65,6 @@ fn floors(live: [Pick], window: Periods, share: Size, sampler: Sampler) -> PerPe
   }
 
   groups = by_period(live, window)
-  spec all = groups
   var floors = PerPeriod { first: window.first }
   for at, group in take groups {
     invariant floors.first == window.first and floors.thresholds.size == at
@@ -115,6 +116,7 @@ spec fn lets_through(threshold: Int, picks: [Pick], period: Int, count: Int) -> 
     or below(period, threshold + 1).count(picks) > count
 }
 
+// With a share of 0 there are no floors, and the sampler spares the periods that had no samples.
 pub spec fn is_fair(
   sieve: Sieve,
   live: [Pick],
