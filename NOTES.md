@@ -14,7 +14,13 @@ None.
    detection is no higher than the share really found, on average over many streams.
 7. A refused sighting leaves the tracker exactly as it was.
 8. However busy other periods are, a period keeps its share of samples, or all of them if it has
-   fewer. Keys with the same hash may stand or fall together.
+   fewer. Keys with the same hash may stand or fall together. Samples that were dropped before its
+   share was raised don't come back.
+9. Saving and restoring with the same settings, at any moment and any number of times, changes no
+   later answer.
+10. A restored tracker keeps all of these rules, whatever settings it was given.
+11. Damaged bytes are refused, and never half read. No bytes cause a panic, or take time or memory
+    out of proportion to their length and the settings.
 
 ## Other rules
 - A sighting from an earlier period is refused, since counts alone can't tell it from a repeat.
@@ -36,3 +42,6 @@ None.
 - Keys that tie on both count and absence come in the order in which the tracker took them in. A key
   keeps its place until all its samples are dropped, even if they expired before it came back.
 - The same sightings, hash and settings always give the same report. There's no hidden seed.
+- The same calls always give the same saved bytes. Every later version has to read format 1.
+- Expired samples are saved too, and count when a restored tracker asks whether its samples fit.
+- A save whose keys can't be read as the caller's type is damaged.
