@@ -1,0 +1,70 @@
+// Turns what a tracker holds into bytes, and back.
+//
+// A save is a mark, a byte for the format's number, a `Save` in Stet's binary format, and a CRC-64
+// of all that. Users keep these, so a change to `Save` or to a type in it needs a new number, and
+// the old one still has to be read.
+import bytes { Bytes }
+import crc
+import ./cuts { Cut }
+import ./report { Periods }
+import ./sampling { Rate }
+import ./sieve { PerPeriod }
+import ./trail { Sample }
+
+// No text starts like this, so none is taken for a save in some other format.
+const mark: [u8] = [0xff, 'q', 'u', 'i', 'e', 't']
+const format: u8 = 1
+const header_size = mark.size + 1
+const checksum_size = 8
+
+pub data Save is Bytes {
+  window: Int where it >= 1,
+  capacity: Int where it >= 1,
+  rate: Rate,
+  periods: Periods?,
+  own: PerPeriod,
+  cuts: List<Cut>,
+  sampled: List<Periods>,
+  trails: List<SavedTrail>,  // In the order in which their keys were taken in.
+}
+
+pub data SavedTrail {
+  key: List<u8>,
+  hash: u64,
+  samples: List<Sample>,
+  last_seen: Int,
+  counted: Int,
+}
+
+// Why a tracker couldn't be restored. If several apply, it's the first.
+pub type RestoreError = unknown_format(Int) | damaged | different_rate(Rates) | different_hash
+
+pub data Rates { saved: F64, requested: F64 }
+
+pub RestoreError is Shown {
+  fn text(self) -> Text {
+    match self {
+      :unknown_format(number) => "the save is in format {number}, which this version doesn't know"
+      :damaged => "the save is damaged, or isn't a save of this kind of tracker"
+      :different_rate(rates) =>
+        "the save's rate is {rates.saved}, and can't change to {rates.requested}"
+      :different_hash => "the hash function isn't the one that the save was made with"
+    }
+  }
+}
+
+pub fn encode(save: Save) -> List<u8> {
+  var out = concat([mark, [format], bytes.encode(save)])
+  out.put_le64(crc.crc64(0, out))
+  out
+}
+
+// Anyone can work out a checksum, so the result may still be something that no tracker could hold.
+pub fn decode(saved: [u8]) -> Save fails RestoreError {
+  if saved.size < header_size or not saved.starts_with(mark) { fail :damaged }
+  if saved[mark.size] != format { fail :unknown_format(saved[mark.size]) }
+
+  end = saved.size - checksum_size
+  if end < header_size or saved.le64(end) != crc.crc64(0, saved[..end]) { fail :damaged }
+  bytes.try_decode<Save>(saved[header_size..end]) else fail :damaged
+}

@@ -1,0 +1,59 @@
+fn one_key() -> Save {
+  night = Periods { first: 3, last: 3 }
+  samples: List<Sample> = [Sample { period: 3, priority: 500, counted_before: 0 }]
+  Save {
+    window: 30,
+    capacity: 100,
+    rate: 0.5,
+    periods: night,
+    own: PerPeriod { first: 3, thresholds: [1000] },
+    cuts: [Cut { period: 3, threshold: 2000 }],
+    sampled: [night],
+    trails: [SavedTrail { key: [1, 2], hash: 7, samples, last_seen: 3, counted: 1 }],
+  }
+}
+
+test "a save reads back as it was written" (save: Save) { expect decode(encode(save)) == save }
+
+test "a save that's cut short or added to is damaged" {
+  saved = encode(one_key())
+  for size in 0..saved.size { expect decode(saved[..size]) fails :damaged }
+  for byte in 0..256 { expect decode(concat([saved, [u8(byte)]])) fails :damaged }
+}
+
+test "a changed byte is damage, unless it's the format's number" {
+  saved = encode(one_key())
+  for at in 0..saved.size {
+    for flipped in 1..256 {
+      var changed = copy saved
+      changed[at] ^= u8(flipped)
+      expected: RestoreError = if at == mark.size { :unknown_format(changed[at]) } else { :damaged }
+      expect (decode(changed) fails e) and e == expected
+    }
+  }
+}
+
+test "a later format is unknown, whatever follows its number" (rest: List<u8>) {
+  expect decode(concat([mark, [2], rest])) fails :unknown_format(2)
+}
+
+test "no text is a save" (text: Text) {
+  expect decode(text) fails :damaged
+  expect decode("quiet{text}") fails :damaged
+}
+
+test "other bytes are damaged, even with the right mark and checksum" (other: List<u8>) {
+  var sealed = concat([mark, [1], other])
+  sealed.put_le64(crc.crc64(0, sealed))
+  expect decode(sealed) fails :damaged
+}
+
+test "each refusal can be shown to a person" {
+  expect "{RestoreError.unknown_format(2)}"
+    == "the save is in format 2, which this version doesn't know"
+  expect "{RestoreError.damaged}" == "the save is damaged, or isn't a save of this kind of tracker"
+  expect "{RestoreError.different_rate(Rates { saved: 1.0, requested: 0.5 })}"
+    == "the save's rate is 1, and can't change to 0.5"
+  expect "{RestoreError.different_hash}"
+    == "the hash function isn't the one that the save was made with"
+}
