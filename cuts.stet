@@ -27,6 +27,18 @@ pub type Cuts {
 
 pub fn Cuts.new() -> Cuts { Cuts {} }
 
+// Puts saved cuts together again. Returns none if they're out of order, or later than every sample.
+pub fn Cuts.of(steps: [Cut], sampled: [Periods]) -> Cuts? {
+  is_valid = steps.all(cut => sampled.last() is some(run) and cut.period <= run.last)
+    and (every i in 1..sampled.size { sampled[i - 1].last < sampled[i].first })
+    and every i in 1..steps.size {
+      steps[i - 1].period < steps[i].period and steps[i - 1].threshold < steps[i].threshold
+    }
+
+  if not is_valid { return none }
+  Cuts { steps, sampled }
+}
+
 // Notes that the window's last period has a sample.
 pub fn Cuts.note_sample(edit self, window: Periods) {
   proved require @end_by(window.last)

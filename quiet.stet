@@ -9,12 +9,17 @@ pub module
 // No stream of keys and periods can make the tracker panic.
 must only panic explicitly
 
+part saving
+
+import bytes { Bytes }
+import ./cuts { Cuts }
 import ./estimate { Blind }
 import ./history { Sighting, appearances, is_exact, knows_absences, with_sighting }
 import ./margin { Load }
 import ./report
 import ./sampler { Sampler }
 import ./sampling { Priority, priority_count, priority_of }
+import ./saves { Save, SavedTrail }
 import ./shares
 import ./sieve { Area, Pick, Sieve, below, ties }
 import ./thinning
@@ -23,7 +28,9 @@ import ./trail { Sample, Trail }
 pub type Finding<K> = report.Finding<K>
 pub type Periods = report.Periods
 pub type Rate = sampling.Rate
+pub type Rates = saves.Rates
 pub type Report<K> = report.Report<K>
+pub type RestoreError = saves.RestoreError
 pub type Stretch = report.Stretch
 
 pub type Positive = Int where it >= 1

@@ -23,6 +23,25 @@ pub fn Sampler.new(rate: Rate) -> Sampler {
   Sampler { requested: threshold_for(rate), cuts: Cuts.new() }
 }
 
+// Puts a saved sampler together again. Returns none if it knows of periods that are yet to come.
+pub fn Sampler.of(rate: Rate, own: PerPeriod, cuts: Cuts, periods: Periods?) -> Sampler? {
+  is_valid = if periods is some(window) {
+    cuts.sampled.all(run => run.last <= window.last)
+      and (own.thresholds.is_empty()
+        or (own.first <= window.first and i128(own.first) + own.thresholds.size - 1 <= window.last))
+  } else {
+    own.thresholds.is_empty() and cuts.sampled.is_empty()
+  }
+
+  if not is_valid { return none }
+  Sampler { requested: threshold_for(rate), own, cuts }
+}
+
+// The length of the longest list in which it remembers rates.
+pub fn Sampler.longest_list(self) -> Int {
+  max(@own.thresholds.size, max(@cuts.steps.size, @cuts.sampled.size))
+}
+
 pub fn Sampler.current_threshold(self, now: Int) -> Threshold {
   claim if @cuts.end_by(now) { result == @threshold_in(now) }
 

@@ -55,6 +55,20 @@ pub fn Trail.new(period: Int, priority: Priority) -> Trail {
   }
 }
 
+// Nothing has the time to count this far, so a restored count has room to grow without overflowing.
+pub const highest_saved_count = 1 << 62
+
+// Puts a saved trail together again. Returns none if no trail has these parts.
+pub fn Trail.of(samples: [Sample], last_seen: Int, counted: Int) -> Trail? {
+  first = try samples.first()
+  is_valid = counted <= highest_saved_count
+    and samples.all(sample => 0 <= sample.counted_before < counted)
+    and samples.all(sample => i128(sample.period) + i128(sample.longest_absence) <= last_seen)
+    and every i in 1..samples.size { samples[i - 1].period < samples[i].period }
+  if not is_valid { return none }
+  Trail { samples, last_seen, counted, oldest: first.pick() }
+}
+
 // Counts the key's first appearance in a period. It has a priority if the pair was sampled.
 pub fn Trail.add(edit self, period: Int, sampled: Priority?) {
   proved require period > @last_seen

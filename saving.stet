@@ -1,0 +1,69 @@
+// Saves a tracker as bytes, and carries on from them.
+part of quiet
+
+// Returns the tracker's state, for keys that are Bytes, as whole numbers and text are.
+pub fn Tracker.save<K: Key + Copy + Owned + Bytes<bytes.Anywhere>>(self) -> List<u8> {
+  @save_with(key => bytes.encode(key))
+}
+
+// Returns the tracker's state, for keys of any type.
+pub fn Tracker.save_with(self, write_key: fn(K) -> List<u8>) -> List<u8> {
+  saves.encode(Save {
+    window: @settings.window,
+    capacity: @settings.capacity,
+    rate: @settings.rate,
+    periods: @periods,
+    own: @sampler.own,
+    cuts: @sampler.cuts.steps,
+    sampled: @sampler.cuts.sampled,
+    trails: @trails.map((key, trail) => SavedTrail {
+      key: write_key(key),
+      hash: @hash(key),
+      samples: trail.samples,
+      last_seen: trail.last_seen,
+      counted: trail.counted,
+    }),
+  })
+}
+
+// Carries on from what `save` returned.
+pub fn Tracker.restore<K: Key + Copy + Owned + Bytes<bytes.Anywhere>>(
+  saved: [u8],
+  take hash: fn(K) -> u64,
+) -> Tracker<K> fails RestoreError {
+  Tracker<K>.restore_with(saved, hash, key => bytes.try_decode<K>(key))
+}
+
+// Carries on from what `save_with` returned. `read_key` returns none for bytes that aren't a key.
+pub fn Tracker.restore_with(
+  saved: [u8],
+  take hash: fn(K) -> u64,
+  read_key: fn([u8]) -> K?,
+) -> Tracker<K> fails RestoreError {
+  save = saves.decode(saved)
+  tracker = Tracker<K>.of(save, hash, read_key) else fail :damaged
+  for at, trail in save.trails {
+    if tracker.hash(tracker.trails.key_at(at)) != trail.hash { fail :different_hash }
+  }
+
+  tracker
+}
+
+// The tracker as it was saved. Returns none if the parts don't fit together.
+fn Tracker.of(save: Save, take hash: fn(K) -> u64, read_key: fn([u8]) -> K?) -> Tracker<K>? {
+  sampler = try Sampler.of(save.rate, save.own, try Cuts.of(save.cuts, save.sampled), save.periods)
+  if sampler.longest_list() > save.window { return none }
+  if save.periods is some(window) and window.count() > save.window { return none }
+
+  var trails = Map<K, Trail>(), sample_count = 0
+  for saved in save.trails {
+    key = try read_key(saved.key)
+    window = try save.periods
+    if trails.has(key) or saved.last_seen > window.last { return none }
+    trails[key] = try Trail.of(saved.samples, saved.last_seen, saved.counted)
+    sample_count += saved.samples.size
+  }
+
+  settings = Settings { window: save.window, capacity: save.capacity, rate: save.rate }
+  Tracker { settings, hash, sampler, periods: save.periods, trails, sample_count }
+}

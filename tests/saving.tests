@@ -1,0 +1,130 @@
+// Stops a tracker, and carries on from its bytes with the same settings.
+import quiet { Late, Periods, Report, Settings, Tracker }
+import xxh
+
+const month = Settings { window: 30 }
+
+fn hash_text(key: Str) -> u64 { xxh.xxh64(key) }
+
+fn hash_number(key: Int) -> u64 { u64.wrap(key) }
+
+// A job that keeps nothing but the bytes from one of its 40 nights to the next.
+fn last_save() -> List<u8> {
+  var saved = Tracker<Text>.new(hash_text, month).save()
+  for night in 1..=40 {
+    var tracker = Tracker<Text>.restore(saved, hash_text)
+    tracker.observe("backup failed", night)
+    if night % 7 == 0 { tracker.observe("disk full", night) }
+    if night is 38..=39 {
+      for _ in 0..10_000 { tracker.observe("connection refused", night) }
+    }
+
+    saved = tracker.save()
+  }
+
+  saved
+}
+
+fn counts(report: Report<Text>) -> List<(Text, Int)> {
+  report.findings.map(finding => (finding.key, finding.guaranteed))
+}
+
+test "a nightly job keeps its month in the bytes" {
+  tracker = Tracker<Text>.restore(last_save(), hash_text)
+  report = tracker.report(10)
+  expect report.periods == Periods { first: 11, last: 40 } and tracker.sample_count == 47
+  expect counts(report) == [("backup failed", 30), ("disk full", 4), ("connection refused", 2)]
+  expect report.findings[1].followed_since == 14 and report.findings[1].longest_absence == 6
+}
+
+test "a restored tracker knows a repeat, and a period that's over" {
+  saved = last_save()
+  var tracker = Tracker<Text>.restore(saved, hash_text)
+  tracker.observe("backup failed", 40)
+  expect tracker.save() == saved
+  expect tracker.observe("backup failed", 39) fails Late { period: 39, current: 40 }
+}
+
+test "stopping in the middle of busy periods changes no report" {
+  set_time_limit(120s)
+  (window, rate, step) = each((30, 1.0, 1), (30, 0.5, 1), (1_000_000, 1.0, 2))
+  settings = Settings { window, capacity: 1000, rate }
+  var steady = Tracker<Int>.new(hash_number, settings), stopped = copy steady, sightings = 0
+  for night in step..=60 by step {
+    for n in 0..2050 {
+      if sightings % 777 == 0 { stopped = Tracker<Int>.restore(stopped.save(), hash_number) }
+      key = if n < 50 { n } else { 10_000 * night + n }
+      steady.observe(key, night)
+      stopped.observe(key, night)
+      sightings += 1
+    }
+
+    expect stopped.report(1000) == steady.report(1000)
+    expect stopped.sample_count == steady.sample_count and stopped.save() == steady.save()
+  }
+}
+
+test "a save that's cut short, added to or altered is refused" {
+  saved = last_save()
+  for size in 0..saved.size {
+    expect Tracker<Text>.restore(saved[..size], hash_text) fails :damaged
+  }
+
+  expect Tracker<Text>.restore(concat([saved, [0]]), hash_text) fails :damaged
+  for at in 0..saved.size {
+    var changed = copy saved
+    changed[at] +%= 1
+    if at == 6 {
+      expect Tracker<Text>.restore(changed, hash_text) fails :unknown_format(2)
+    } else {
+      expect Tracker<Text>.restore(changed, hash_text) fails :damaged
+    }
+  }
+}
+
+fn other_hash(key: Str, odd_one: Text) -> u64 {
+  hash_text(key) ^ if key == odd_one { 1 } else { 0 }
+}
+
+test "a hash function that differs for one saved key is refused" {
+  key = each("backup failed", "disk full", "connection refused")
+  expect Tracker<Text>.restore(last_save(), other_hash(_, key)) fails :different_hash
+  expect Tracker<Text>.restore(last_save(), other_hash(_, "another")).sample_count == 47
+}
+
+test "a save of another type of key is damaged" {
+  expect Tracker<Int>.restore(last_save(), hash_number) fails :damaged
+}
+
+test "a save is small, however far apart its periods are" {
+  var tracker = Tracker<Int>.new(hash_number, Settings { window: Int.max_value() })
+  for period in [Int.min_value(), Int.max_value()] { tracker.observe(7, period) }
+  expect tracker.save().size < 1000
+  expect Tracker<Int>.restore(tracker.save(), hash_number).report(10) == tracker.report(10)
+}
+
+// This has no line for Bytes.
+data Place { host: u8, socket: u8 }
+
+fn hash_place(place: Place) -> u64 { u64(place.host) * 256 + place.socket }
+
+fn write_place(place: Place) -> List<u8> { [place.host, place.socket] }
+
+fn read_place(written: [u8]) -> Place? {
+  [host, socket] = written else return none
+  Place { host, socket }
+}
+
+test "a caller can write and read its own keys" (places: List<Place>) {
+  var tracker = Tracker<Place>.new(hash_place, month)
+  for at, place in places { tracker.observe(place, at / 3) }
+  restored = Tracker<Place>.restore_with(tracker.save_with(write_place), hash_place, read_place)
+  expect restored.report(100) == tracker.report(100)
+}
+
+test "keys that read back as one are damage, and aren't merged" {
+  var tracker = Tracker<Place>.new(hash_place, month)
+  for socket in [1, 2] { tracker.observe(Place { host: 1, socket: u8(socket) }, 1) }
+  saved = tracker.save_with(place => [place.host, 1])
+  expect Tracker<Place>.restore_with(saved, hash_place, read_place) fails :damaged
+}
