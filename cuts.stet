@@ -74,7 +74,7 @@ pub fn Cuts.note_sample(edit self, window: Periods) {
 
 // Lowers the threshold of each period of the window that has had a sample, if it had a higher one.
 pub fn Cuts.lower(edit self, window: Periods, threshold: Threshold) {
-  proved require @end_by(window.last) and @has_sample(window.last)
+  proved require @end_by(window.last)
 
   claim identical(@sampled, old @sampled)
   claim every period in window.first..=window.last {
@@ -86,10 +86,19 @@ pub fn Cuts.lower(edit self, window: Periods, threshold: Threshold) {
   // The cuts that have left the window are forgotten, and no period has two.
   claim @steps.size <= max(old @steps.size, window.count())
 
-  if threshold >= @current_threshold(window.last) { return }
+  // When a restored tracker makes room, the current period may have no sample, and is then spared.
+  run = @sampled.last() else return
+  latest = run.last
+  if latest < window.first or threshold >= @current_threshold(latest) { return }
   @steps.retain(cut => cut.period >= window.first and cut.threshold < threshold)
-  @steps.push(Cut { period: window.last, threshold })
+  @steps.push(Cut { period: latest, threshold })
   proof pigeonhole_in_range(@steps, cut => cut.period, window.first, window.last + 1)
+}
+
+// Forgets the periods before the window.
+pub fn Cuts.narrow(edit self, window: Periods) {
+  @steps.retain(cut => cut.period >= window.first)
+  @sampled.retain(run => run.last >= window.first)
 }
 
 pub fn Cuts.current_threshold(self, now: Int) -> Threshold {

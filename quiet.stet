@@ -60,6 +60,15 @@ fn Settings.share(self) -> Int {
 // How many samples a tracker keeps when it has to lower a rate.
 fn Settings.target(self) -> Int { @capacity - @capacity / 4 }
 
+// The window that ends with this period, and starts no earlier than `start`.
+fn Settings.window_until(self, period: Int, start: Int) -> Periods {
+  proved require start <= period
+
+  // A window that would reach back past the smallest Int covers every period so far.
+  earliest = period.saturating_sub(@window - 1)
+  Periods { first: max(start, earliest), last: period }
+}
+
 // Periods can't go backward, since a late sighting can't be told from a repeat.
 pub data Late { period: Int, current: Int }
 
@@ -179,10 +188,7 @@ pub fn Tracker.advance(edit self, period: Int) fails Late {
 fn Tracker.window_at(self, period: Int) -> Periods fails Late {
   periods = @periods else return Periods { first: period, last: period }
   if period < periods.last { fail Late { period, current: periods.last } }
-
-  // A window that would reach back past the smallest Int covers every period so far.
-  earliest = period.saturating_sub(@settings.window - 1)
-  Periods { first: max(periods.first, earliest), last: period }
+  @settings.window_until(period, periods.first)
 }
 
 // Records that the key appeared in this period, which becomes the current one.
@@ -291,7 +297,7 @@ fn Tracker.record(edit self, key: K, window: Periods) -> Bool {
 // Drops the expired samples, and lowers the rate if that's not enough. It visits every sample, so
 // it frees a quarter of the capacity, which keeps the average cost of a sighting constant.
 fn Tracker.make_room(edit self, window: Periods) {
-  proved require @periods == window and @sampler.cuts.has_sample(window.last)
+  proved require @periods == window
 
   claim if (old self).lacks_no_sample(window) { @lacks_no_sample(window) }
   claim if (old self).has_no_stray_sample(window) { @has_no_stray_sample(window) }

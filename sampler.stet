@@ -52,6 +52,14 @@ pub fn Sampler.own_threshold(self, period: Int) -> Threshold {
   min(@requested, @own.get(period) else priority_count)
 }
 
+// A period can have both kinds of threshold, if the tracker was restored with another share.
+pub fn Sampler.was_thinned(self, period: Int) -> Bool {
+  claim result == (@threshold_in(period) < @requested)
+
+  @own_threshold(period) < @requested
+    or (not @cuts.steps.is_empty() and @cuts.threshold_from(period).0 < @requested)
+}
+
 // Notes that the window's last period has a sample.
 pub fn Sampler.note_sample(edit self, window: Periods) {
   proved require @is_up_to(window)
@@ -66,7 +74,7 @@ pub fn Sampler.note_sample(edit self, window: Periods) {
 
 // Holds each period of the window that has had a sample to the sieve's threshold, if that's lower.
 pub fn Sampler.lower(edit self, window: Periods, sieve: Sieve) {
-  proved require @is_up_to(window) and @cuts.has_sample(window.last) and sieve.fits(window)
+  proved require @is_up_to(window) and sieve.fits(window)
 
   claim @is_up_to(window) and @requested == old @requested
   claim identical(@cuts.sampled, old @cuts.sampled)
@@ -82,6 +90,12 @@ pub fn Sampler.lower(edit self, window: Periods, sieve: Sieve) {
   })
 
   @own = PerPeriod { first: window.first, thresholds }
+}
+
+// Forgets the periods before the window, which has just been shortened.
+pub fn Sampler.narrow(edit self, window: Periods) {
+  @own = @own.from(window.first)
+  @cuts.narrow(window)
 }
 
 // Divides the window by the threshold with which it was sampled.

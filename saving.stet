@@ -26,26 +26,33 @@ pub fn Tracker.save_with(self, write_key: fn(K) -> List<u8>) -> List<u8> {
   })
 }
 
-// Carries on from what `save` returned.
+// Carries on from what `save` returned. Any setting but the rate may differ from the saved one.
 pub fn Tracker.restore<K: Key + Copy + Owned + Bytes<bytes.Anywhere>>(
   saved: [u8],
   take hash: fn(K) -> u64,
+  settings: Settings,
 ) -> Tracker<K> fails RestoreError {
-  Tracker<K>.restore_with(saved, hash, key => bytes.try_decode<K>(key))
+  Tracker<K>.restore_with(saved, hash, settings, key => bytes.try_decode<K>(key))
 }
 
 // Carries on from what `save_with` returned. `read_key` returns none for bytes that aren't a key.
 pub fn Tracker.restore_with(
   saved: [u8],
   take hash: fn(K) -> u64,
+  settings: Settings,
   read_key: fn([u8]) -> K?,
 ) -> Tracker<K> fails RestoreError {
   save = saves.decode(saved)
-  tracker = Tracker<K>.of(save, hash, read_key) else fail :damaged
+  var tracker = Tracker<K>.of(save, hash, read_key) else fail :damaged
+  if settings.rate != save.rate {
+    fail :different_rate(Rates { saved: save.rate, requested: settings.rate })
+  }
+
   for at, trail in save.trails {
     if tracker.hash(tracker.trails.key_at(at)) != trail.hash { fail :different_hash }
   }
 
+  tracker.change_settings(settings)
   tracker
 }
 
@@ -66,4 +73,16 @@ fn Tracker.of(save: Save, take hash: fn(K) -> u64, read_key: fn([u8]) -> K?) -> 
 
   settings = Settings { window: save.window, capacity: save.capacity, rate: save.rate }
   Tracker { settings, hash, sampler, periods: save.periods, trails, sample_count }
+}
+
+fn Tracker.change_settings(edit self, settings: Settings) {
+  proved require settings.rate == @settings.rate
+
+  is_shorter = settings.window < @settings.window
+  @settings = settings
+  before = @periods else return
+  window = settings.window_until(before.last, before.first)
+  @periods = window
+  if is_shorter { @sampler.narrow(window) }
+  if @sample_count > settings.capacity { @make_room(window) }
 }

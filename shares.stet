@@ -70,8 +70,7 @@ fn floors(live: [Pick], window: Periods, share: Size, sampler: Sampler) -> PerPe
     invariant floors.first == window.first and floors.thresholds.size == at
 
     prove is_group_of(group, live, window.first + at)
-    was_thinned = sampler.own_threshold(window.first + at) < sampler.requested
-    is_busy = group.size > share or (group.size == share and was_thinned)
+    is_busy = group.size > share or (group.size == share and sampler.was_thinned(window.first + at))
     floors.thresholds.push(if is_busy { threshold_to_fit(group, share) } else { priority_count })
   }
 
@@ -135,7 +134,7 @@ spec fn is_fair_floor(floor: Int, live: [Pick], period: Int, share: Int, sampler
   floor == priority_count
     or (lets_through(floor, live, period, share)
       and (below(period, priority_count).count(live) > share
-        or sampler.own_threshold(period) < sampler.requested))
+        or sampler.threshold_in(period) < sampler.requested))
 }
 
 spec fn is_group_of(group: [Priority], picks: [Pick], period: Int) -> Bool {

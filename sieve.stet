@@ -12,6 +12,12 @@ pub fn PerPeriod.get(self, period: Int) -> Threshold? {
   @thresholds.get(try period.checked_sub(@first))
 }
 
+// Leaves out the periods before this one.
+pub fn PerPeriod.from(self, period: Int) -> PerPeriod {
+  skipped = (i128(period) - i128(@first)).clamp(0, @thresholds.size)
+  PerPeriod { first: max(@first, period), thresholds: @thresholds[Int(skipped)..] }
+}
+
 // One threshold is common to the whole window, but no period is held to less than its floor.
 pub data Sieve { window_start: Int, common: Threshold, floors: PerPeriod = PerPeriod {} }
 

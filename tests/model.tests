@@ -10,7 +10,16 @@ type Window = Int where 1 <= it <= 12
 type Capacity = Int where 1 <= it <= 24
 type LongestStep = Int where 0 <= it <= 4
 type Quarters = Int where 1 <= it <= 4
-type Step = see(Name) | wait_then_see(Wait, Name) | wait(Wait) | go_back(Wait, Name)
+
+type Step =
+  | see(Name)
+  | wait_then_see(Wait, Name)
+  | wait(Wait)
+  | go_back(Wait, Name)
+  | stop
+  | restart(Change)
+
+data Change { window: Window, capacity: Capacity, longest_step: LongestStep? = none }
 
 fn hash_number(key: Int, seed: u64) -> u64 { u64.wrap(key) ^ seed }
 
@@ -55,6 +64,17 @@ fn Model.see(edit self, key: Int) {
     if @samples.size > @settings.capacity { @make_room() }
   }
 
+  @note_crowding()
+}
+
+fn Model.restart(edit self, settings: Settings) {
+  @start = @periods().first
+  @settings = settings
+  if @samples.size > settings.capacity { @make_room() }
+  @note_crowding()
+}
+
+fn Model.note_crowding(edit self) {
   wanted = @seen.count(((name, period)) => {
     period >= @periods().first and @draw(name, period) < @settings.rate
   })
@@ -91,7 +111,9 @@ fn Model.make_room(edit self) {
   if excess > 0 {
     common = just_above(spare.sorted()[spare.size - excess - 1])
     for period in window.first..=window.last {
-      if @wanted_in(period) > share {
+      // Only a change of settings can leave a period that was thinned with less than its share.
+      is_busy = @wanted_in(period) > share or @rate(period) < @settings.rate
+      if is_busy and @draws_in(period).size >= share {
         floor = if share == 0 { 0.0 } else { just_above(@draws_in(period)[share - 1]) }
         @lowered_rates[period] = min(@rate(period), max(common, floor))
       }
@@ -183,7 +205,16 @@ fn take_step(edit tracker: Tracker<Int>, edit model: Model, step: Step) {
       expect (tracker.observe(key, period) fails Late(refusal)) and refusal == late
       expect (tracker.advance(period) fails refusal) and refusal == late
     }
+    :stop => tracker = restored(tracker, model)
+    :restart(Change { window, capacity, longest_step }) => {
+      model.restart(Settings { ..model.settings, window, capacity, longest_step })
+      tracker = restored(tracker, model)
+    }
   }
+}
+
+fn restored(tracker: Tracker<Int>, model: Model) -> Tracker<Int> {
+  Tracker<Int>.restore(tracker.save(), hash_number(_, model.seed), model.settings)
 }
 
 fn see(edit tracker: Tracker<Int>, edit model: Model, key: Int) {
@@ -287,7 +318,7 @@ type Era = from_zero | across_zero | from_smallest | up_to_largest
 fn first_period(era: Era, steps: [Step]) -> Int {
   length = steps.sum(step => match step {
     :wait(periods) | :wait_then_see(periods, _) => Int(periods)
-    :see(_) | :go_back(_, _) => 0
+    :see(_) | :go_back(_, _) | :stop | :restart(_) => 0
   })
 
   match era {
@@ -305,7 +336,7 @@ fn compare(settings: Settings, seed: u64, era: Era, steps: [Step]) {
   tracker.advance(start)
   for step in steps {
     take_step(edit tracker, edit model, step)
-    expect tracker.sample_count == model.samples.size <= settings.capacity
+    expect tracker.sample_count == model.samples.size <= model.settings.capacity
     expect_agreement(tracker, model)
     expect_honest_rates(tracker.report(0), model)
     expect_honest_chances(tracker.report(0), model)
@@ -324,7 +355,9 @@ data Setup {
 
 test "it agrees with the model" (setup: Setup, steps: List<Step>) {
   Setup { window, capacity, rate, longest_step, seed, era } = setup
-  compare(Settings { window, capacity, rate: F64(rate) / 4.0, longest_step }, seed, era, steps)
+  settings = Settings { window, capacity, rate: F64(rate) / 4.0, longest_step }
+  compare(settings, seed, era, steps)
+  compare(settings, seed, era, steps.filter(step => not (step is :stop | :restart(_))))
 }
 
 // Generated lists are short, and seldom fill the tracker several times over.
@@ -339,4 +372,22 @@ test "it agrees with the model through long runs of busy and idle periods" {
   }
 
   compare(Settings { window: each(3, 12), capacity: each(1, 8, 20) }, seed, each(Era.all), steps)
+}
+
+// The shares go from 0 to more and back, while the tracker is full.
+test "it agrees with the model through long runs in which the settings keep changing" {
+  seed = u64(each(0..12))
+  var rng = random.new(seed), steps = List<Step>()
+  for _ in 0..300 {
+    steps.push(match rng.below(20) {
+      0 => :stop
+      1 | 2 => :restart(Change { window: 1 + rng.below(6), capacity: 1 + rng.below(16) })
+      3 => :wait(1)
+      4 | 5 => :wait_then_see(1, rng.below(6))
+      else => :see(rng.below(6))
+    })
+  }
+
+  settings = Settings { window: 4, capacity: 6, rate: each(1.0, 0.5) }
+  compare(settings, seed, Era.all[Int(seed % 4)], steps)
 }

@@ -1,5 +1,5 @@
-// Stops a tracker, and carries on from its bytes with the same settings.
-import quiet { Late, Periods, Report, Settings, Tracker }
+// Stops a tracker, and carries on from its bytes.
+import quiet { Late, Periods, Rates, Report, Settings, TooFarAhead, Tracker }
 import xxh
 
 const month = Settings { window: 30 }
@@ -12,7 +12,7 @@ fn hash_number(key: Int) -> u64 { u64.wrap(key) }
 fn last_save() -> List<u8> {
   var saved = Tracker<Text>.new(hash_text, month).save()
   for night in 1..=40 {
-    var tracker = Tracker<Text>.restore(saved, hash_text)
+    var tracker = Tracker<Text>.restore(saved, hash_text, month)
     tracker.observe("backup failed", night)
     if night % 7 == 0 { tracker.observe("disk full", night) }
     if night is 38..=39 {
@@ -30,7 +30,7 @@ fn counts(report: Report<Text>) -> List<(Text, Int)> {
 }
 
 test "a nightly job keeps its month in the bytes" {
-  tracker = Tracker<Text>.restore(last_save(), hash_text)
+  tracker = Tracker<Text>.restore(last_save(), hash_text, month)
   report = tracker.report(10)
   expect report.periods == Periods { first: 11, last: 40 } and tracker.sample_count == 47
   expect counts(report) == [("backup failed", 30), ("disk full", 4), ("connection refused", 2)]
@@ -39,7 +39,7 @@ test "a nightly job keeps its month in the bytes" {
 
 test "a restored tracker knows a repeat, and a period that's over" {
   saved = last_save()
-  var tracker = Tracker<Text>.restore(saved, hash_text)
+  var tracker = Tracker<Text>.restore(saved, hash_text, month)
   tracker.observe("backup failed", 40)
   expect tracker.save() == saved
   expect tracker.observe("backup failed", 39) fails Late { period: 39, current: 40 }
@@ -52,7 +52,10 @@ test "stopping in the middle of busy periods changes no report" {
   var steady = Tracker<Int>.new(hash_number, settings), stopped = copy steady, sightings = 0
   for night in step..=60 by step {
     for n in 0..2050 {
-      if sightings % 777 == 0 { stopped = Tracker<Int>.restore(stopped.save(), hash_number) }
+      if sightings % 777 == 0 {
+        stopped = Tracker<Int>.restore(stopped.save(), hash_number, settings)
+      }
+
       key = if n < 50 { n } else { 10_000 * night + n }
       steady.observe(key, night)
       stopped.observe(key, night)
@@ -67,17 +70,17 @@ test "stopping in the middle of busy periods changes no report" {
 test "a save that's cut short, added to or altered is refused" {
   saved = last_save()
   for size in 0..saved.size {
-    expect Tracker<Text>.restore(saved[..size], hash_text) fails :damaged
+    expect Tracker<Text>.restore(saved[..size], hash_text, month) fails :damaged
   }
 
-  expect Tracker<Text>.restore(concat([saved, [0]]), hash_text) fails :damaged
+  expect Tracker<Text>.restore(concat([saved, [0]]), hash_text, month) fails :damaged
   for at in 0..saved.size {
     var changed = copy saved
     changed[at] +%= 1
     if at == 6 {
-      expect Tracker<Text>.restore(changed, hash_text) fails :unknown_format(2)
+      expect Tracker<Text>.restore(changed, hash_text, month) fails :unknown_format(2)
     } else {
-      expect Tracker<Text>.restore(changed, hash_text) fails :damaged
+      expect Tracker<Text>.restore(changed, hash_text, month) fails :damaged
     }
   }
 }
@@ -88,19 +91,31 @@ fn other_hash(key: Str, odd_one: Text) -> u64 {
 
 test "a hash function that differs for one saved key is refused" {
   key = each("backup failed", "disk full", "connection refused")
-  expect Tracker<Text>.restore(last_save(), other_hash(_, key)) fails :different_hash
-  expect Tracker<Text>.restore(last_save(), other_hash(_, "another")).sample_count == 47
+  expect Tracker<Text>.restore(last_save(), other_hash(_, key), month) fails :different_hash
+  expect Tracker<Text>.restore(last_save(), other_hash(_, "another"), month).sample_count == 47
 }
 
-test "a save of another type of key is damaged" {
-  expect Tracker<Int>.restore(last_save(), hash_number) fails :damaged
+test "another rate is refused, even if the hash function differs too" {
+  halved = Settings { ..month, rate: 0.5 }
+  odd_one = each("another", "disk full")
+  expect (Tracker<Text>.restore(last_save(), other_hash(_, odd_one), halved) fails e)
+    and e == :different_rate(Rates { saved: 1.0, requested: 0.5 })
+}
+
+test "a save of another type of key is damaged, whatever its rate" {
+  expect Tracker<Int>.restore(last_save(), hash_number, Settings {
+    ..month,
+    rate: each(1.0, 0.5),
+  }) fails :damaged
 }
 
 test "a save is small, however far apart its periods are" {
-  var tracker = Tracker<Int>.new(hash_number, Settings { window: Int.max_value() })
+  settings = Settings { window: Int.max_value() }
+  var tracker = Tracker<Int>.new(hash_number, settings)
   for period in [Int.min_value(), Int.max_value()] { tracker.observe(7, period) }
   expect tracker.save().size < 1000
-  expect Tracker<Int>.restore(tracker.save(), hash_number).report(10) == tracker.report(10)
+  expect Tracker<Int>.restore(tracker.save(), hash_number, settings).report(10)
+    == tracker.report(10)
 }
 
 // This has no line for Bytes.
@@ -118,7 +133,8 @@ fn read_place(written: [u8]) -> Place? {
 test "a caller can write and read its own keys" (places: List<Place>) {
   var tracker = Tracker<Place>.new(hash_place, month)
   for at, place in places { tracker.observe(place, at / 3) }
-  restored = Tracker<Place>.restore_with(tracker.save_with(write_place), hash_place, read_place)
+  restored =
+    Tracker<Place>.restore_with(tracker.save_with(write_place), hash_place, month, read_place)
   expect restored.report(100) == tracker.report(100)
 }
 
@@ -126,5 +142,35 @@ test "keys that read back as one are damage, and aren't merged" {
   var tracker = Tracker<Place>.new(hash_place, month)
   for socket in [1, 2] { tracker.observe(Place { host: 1, socket: u8(socket) }, 1) }
   saved = tracker.save_with(place => [place.host, 1])
-  expect Tracker<Place>.restore_with(saved, hash_place, read_place) fails :damaged
+  expect Tracker<Place>.restore_with(saved, hash_place, month, read_place) fails :damaged
+}
+
+fn restored(saved: [u8], settings: Settings) -> Tracker<Text> {
+  Tracker<Text>.restore(saved, hash_text, settings)
+}
+
+test "the new longest step, or none, applies from the next sighting" {
+  var tracker = restored(last_save(), Settings { ..month, longest_step: 7 })
+  expect tracker.observe("backup failed", 48) fails TooFarAhead { period: 48, current: 40 }
+  tracker.observe("backup failed", 47)
+  tracker = restored(tracker.save(), month)
+  tracker.observe("backup failed", 1000)
+}
+
+test "a shorter window expires its oldest periods, and they never come back" {
+  week = restored(last_save(), Settings { window: 7 })
+  report = week.report(10)
+  expect report.periods == Periods { first: 34, last: 40 }
+  expect counts(report) == [("backup failed", 7), ("connection refused", 2), ("disk full", 1)]
+  expect restored(week.save(), month).report(10) == report
+}
+
+test "a longer window starts where the saved one did, and grows" {
+  var tracker = restored(last_save(), Settings { window: 60 })
+  expect tracker.report(10) == restored(last_save(), month).report(10)
+  tracker.observe("backup failed", 41)
+  expect counts(tracker.report(1)) == [("backup failed", 31)]
+  for night in 42..=75 { tracker.observe("backup failed", night) }
+  expect tracker.report(1).periods == Periods { first: 16, last: 75 }
+  expect counts(tracker.report(1)) == [("backup failed", 60)]
 }
