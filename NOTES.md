@@ -1,7 +1,15 @@
 # Notes
 
 ## Open questions
-None.
+- Should a tracker that was never restored state a lower chance, in two cases where it breaks rule 6?
+  Both need a tiny capacity, and both are left as they were, since such a tracker has to keep its
+  answers. A restored one has them too, as they don't come from the change of settings.
+  - At a rate of 1, for a key that appears only in the newest period, or late in its period. With a
+    window of 6, a capacity of 4 and 36 keys a night, the fifth night's are promised 9% too much. The
+    worst found at a capacity of 12 was 4%.
+  - Below a rate of 1, once every lowered period has expired but a later one that was spared hasn't.
+    With a window of 2, a capacity of 1, a rate of 0.2 and nights of 60, 3 and 0 keys, the second
+    night's are promised 3.5 times their chance.
 
 ## Rules that must always hold
 1. Repeating a key within one period never changes the summary.
@@ -44,4 +52,8 @@ None.
 - The same sightings, hash and settings always give the same report. There's no hidden seed.
 - The same calls always give the same saved bytes. Every later version has to read format 1.
 - Expired samples are saved too, and count when a restored tracker asks whether its samples fit.
+- A thinned period that holds exactly its share loses no sample when room is made, but its rate may
+  be moved down to just above the last one. The chance would otherwise be overstated.
+- A stretch that began before a change of window or capacity keeps the margin from then throughout.
+  Each period in which they changed can take 24 more bytes.
 - A save whose keys can't be read as the caller's type is damaged.

@@ -15,7 +15,7 @@ import bytes { Bytes }
 import ./cuts { Cuts }
 import ./estimate { Blind }
 import ./history { Sighting, appearances, is_exact, knows_absences, with_sighting }
-import ./margin { Load }
+import ./margin { Carried, Load }
 import ./report
 import ./sampler { Sampler }
 import ./sampling { Priority, priority_count, priority_of }
@@ -93,6 +93,7 @@ pub type Tracker<K: Key + Copy + Owned> {
   sampler: Sampler,
   periods: Periods?,
   trails: Map<K, Trail>,
+  carried: List<Carried> = [],  // The margins that earlier settings called for.
 
   // This includes expired samples, which are only dropped when their room is needed.
   pub readonly sample_count: Int,
@@ -438,16 +439,18 @@ fn Tracker.rates(self, window: Periods) -> (List<Stretch>, Bool) {
   claim result.1 == @sampler.is_lowered(window)
 
   spans = @sampler.spans(window)
-  load = Load {
+  (
+    margin.with_margins(spans, @sampler.requested, @load(), @carried),
+    spans.any(span => span.threshold < @sampler.requested),
+  )
+}
+
+fn Tracker.load(self) -> Load {
+  Load {
     capacity: @settings.capacity,
     share: @settings.share(),
     is_crowded: @sample_count >= @settings.target(),
   }
-
-  (
-    margin.with_margins(spans, @sampler.requested, load),
-    spans.any(span => span.threshold < @sampler.requested),
-  )
 }
 
 // One finding for each followed key, in the order in which they were taken in.

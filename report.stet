@@ -12,7 +12,7 @@ pub data Stretch {
   rate: F64,
 
   // The part of the rate, from 0 to 1, that the chance of detection doesn't count on. It's 0 unless
-  // the requested rate is below 1 and memory is short.
+  // memory was short, and the requested rate is below 1 or the window or capacity was made smaller.
   margin: F64 = 0.0,
 }
 

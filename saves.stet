@@ -6,6 +6,7 @@
 import bytes { Bytes }
 import crc
 import ./cuts { Cut }
+import ./margin { Carried }
 import ./report { Periods }
 import ./sampling { Rate }
 import ./sieve { PerPeriod }
@@ -25,6 +26,7 @@ pub data Save is Bytes {
   own: PerPeriod,
   cuts: List<Cut>,
   sampled: List<Periods>,
+  carried: List<Carried>,
   trails: List<SavedTrail>,  // In the order in which their keys were taken in.
 }
 

@@ -1,3 +1,5 @@
+import ./margin { Margins }
+
 fn one_key() -> Save {
   night = Periods { first: 3, last: 3 }
   samples: List<Sample> = [Sample { period: 3, priority: 500, counted_before: 0 }]
@@ -9,6 +11,7 @@ fn one_key() -> Save {
     own: PerPeriod { first: 3, thresholds: [1000] },
     cuts: [Cut { period: 3, threshold: 2000 }],
     sampled: [night],
+    carried: [Carried { until: 3, margins: Margins { spared: 0.25, lowered: 0.125 } }],
     trails: [SavedTrail { key: [1, 2], hash: 7, samples, last_seen: 3, counted: 1 }],
   }
 }

@@ -16,6 +16,7 @@ pub fn Tracker.save_with(self, write_key: fn(K) -> List<u8>) -> List<u8> {
     own: @sampler.own,
     cuts: @sampler.cuts.steps,
     sampled: @sampler.cuts.sampled,
+    carried: @carried,
     trails: @trails.map((key, trail) => SavedTrail {
       key: write_key(key),
       hash: @hash(key),
@@ -72,17 +73,45 @@ fn Tracker.of(save: Save, take hash: fn(K) -> u64, read_key: fn([u8]) -> K?) -> 
   }
 
   settings = Settings { window: save.window, capacity: save.capacity, rate: save.rate }
-  Tracker { settings, hash, sampler, periods: save.periods, trails, sample_count }
+  Tracker {
+    settings,
+    hash,
+    sampler,
+    periods: save.periods,
+    trails,
+    carried: save.carried,
+    sample_count,
+  }
 }
 
 fn Tracker.change_settings(edit self, settings: Settings) {
   proved require settings.rate == @settings.rate
 
-  is_shorter = settings.window < @settings.window
-  @settings = settings
-  before = @periods else return
+  is_resized = settings.window != @settings.window or settings.capacity != @settings.capacity
+  if is_resized and @periods is some(before) {
+    @resize(before, settings)
+  } else {
+    @settings = settings
+  }
+}
+
+fn Tracker.resize(edit self, before: Periods, settings: Settings) {
+  proved require @periods == before and settings.rate == @settings.rate
+
+  spans = @sampler.spans(before)
+  var margins = margin.margins_for(spans, @sampler.requested, @load())
+  is_tighter = settings.window < @settings.window or settings.capacity < @settings.capacity
+  if is_tighter and spans.any(span => span.threshold < @sampler.requested) {
+    margins = margins.at_least(margin.for_tightening(settings.capacity))
+  }
+
   window = settings.window_until(before.last, before.first)
+  @settings = settings
   @periods = window
-  if is_shorter { @sampler.narrow(window) }
+  @sampler.narrow(window)
   if @sample_count > settings.capacity { @make_room(window) }
+
+  // These would otherwise lapse with the lowered periods, which may expire before the spared ones.
+  fresh = margin.margins_for(@sampler.spans(window), @sampler.requested, @load())
+  margin.carry(edit @carried, window, margins.at_least(fresh))
 }

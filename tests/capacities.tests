@@ -84,3 +84,19 @@ test "the largest settings cost nothing until they're used" {
   huge = restored(tracker, each(1 << 60, Int.max_value()), Int.max_value())
   expect huge.report(10) == tracker.report(10) and huge.save().size < 1000
 }
+
+test "a margin is kept until its periods expire, however often the settings change" {
+  var settings = Settings { window: 3, capacity: 4, rate: 0.5 }
+  var tracker = Tracker<Int>.new(own_number, settings)
+  log_keys(edit tracker, 1, 0, 100)
+  before = tracker.report(0).stretches
+  expect before.map(stretch => stretch.margin) == [0.25]
+  for night in 2..=4 {
+    expect tracker.report(0).stretches[0] == before[0]
+    settings.capacity = 1_000_000 * night
+    tracker = Tracker<Int>.restore(tracker.save(), own_number, settings)
+    log_keys(edit tracker, night, 0, 100)
+  }
+
+  expect tracker.report(0).stretches.all(stretch => stretch.margin < 0.001)
+}

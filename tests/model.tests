@@ -23,6 +23,9 @@ data Change { window: Window, capacity: Capacity, longest_step: LongestStep? = n
 
 fn hash_number(key: Int, seed: u64) -> u64 { u64.wrap(key) ^ seed }
 
+// How much of the requested rate the chance of detection may count on, and of a lowered one.
+data Parts { requested: F64 = 1.0, lowered: F64 = 1.0 }
+
 type Model {
   settings: Settings,
   seed: u64,
@@ -39,6 +42,9 @@ type Model {
 
   // The latest period in which the requested samples took over three quarters of the capacity.
   last_crowded: Int? = none,
+
+  // For each period that was in the window when the window or the capacity changed.
+  kept_parts: Map<Int, Parts> = Map(),
 }
 
 fn Model.periods(self) -> Periods {
@@ -68,10 +74,26 @@ fn Model.see(edit self, key: Int) {
 }
 
 fn Model.restart(edit self, settings: Settings) {
+  Settings { window, capacity, .. } = @settings
+  is_resized = (window, capacity) != (settings.window, settings.capacity)
+  if is_resized { @keep(@parts()) }
+  if (settings.window < window or settings.capacity < capacity) and @lowest_rate() < settings.rate {
+    @keep(Parts { lowered: 1.0 - 0.5 / F64(settings.capacity).sqrt() })
+  }
+
   @start = @periods().first
   @settings = settings
   if @samples.size > settings.capacity { @make_room() }
+  if is_resized { @keep(@parts()) }
   @note_crowding()
+}
+
+fn Model.keep(edit self, parts: Parts) {
+  for period in @each_period() {
+    edit kept = @kept_parts.get_or_insert(period, Parts {})
+    kept.requested = min(kept.requested, parts.requested)
+    kept.lowered = min(kept.lowered, parts.lowered)
+  }
 }
 
 fn Model.note_crowding(edit self) {
@@ -273,20 +295,36 @@ fn chance(rates: [F64]) -> F64 {
   1.0 - miss
 }
 
-// The rate that the chance of detection may count on.
-fn Model.sure_rate(self, period: Int) -> F64 {
-  Settings { window, capacity, rate: requested, .. } = @settings
-  lowest = @each_period().map(each => @rate(each)).min() else requested
-  is_roomy = lowest == requested and 4 * @samples.size < 3 * capacity
-  if requested == 1.0 or is_roomy { return @rate(period) }
-  share = F64(capacity / (2 * window))
-  rate = if @rate(period) == requested {
-    max(lowest, requested * share / (share + 1.0))
-  } else {
-    @rate(period)
-  }
+fn Model.lowest_rate(self) -> F64 {
+  @each_period().map(each => @rate(each)).min() else @settings.rate
+}
 
-  rate * (1.0 - 0.5 / F64(capacity).sqrt())
+// The parts that the current settings call for.
+fn Model.parts(self) -> Parts {
+  Settings { window, capacity, rate: requested, .. } = @settings
+  lowest = @lowest_rate()
+  is_roomy = lowest == requested and 4 * @samples.size < 3 * capacity
+  if requested == 1.0 or is_roomy { return Parts {} }
+  share = F64(capacity / (2 * window))
+  part = 1.0 - 0.5 / F64(capacity).sqrt()
+  Parts {
+    requested: part * max(lowest / requested, share / (share + 1.0)),
+    lowered: if lowest < requested { part } else { 1.0 },
+  }
+}
+
+// The rate that the chance of detection may count on. A stretch goes by its first period.
+fn Model.sure_rate(self, period: Int) -> F64 {
+  rate = @rate(period)
+  var first = period
+  while first > @periods().first and @rate(first - 1) == rate { first -= 1 }
+  kept = @kept_parts.get(first) else Parts {}
+  rate
+    * if rate == @settings.rate {
+      min(@parts().requested, kept.requested)
+    } else {
+      min(@parts().lowered, kept.lowered)
+    }
 }
 
 fn expect_honest_chances(report: Report<Int>, model: Model) {
