@@ -29,6 +29,11 @@ pub fn Cuts.new() -> Cuts { Cuts {} }
 
 // Puts saved cuts together again. Returns none if they're out of order, or later than every sample.
 pub fn Cuts.of(steps: [Cut], sampled: [Periods]) -> Cuts? {
+  claim if result is some(cuts) { cuts.steps == steps and cuts.sampled == sampled }
+  claim every cuts: Cuts {
+    if cuts.steps == steps and cuts.sampled == sampled { result == cuts }
+  }
+
   is_valid = steps.all(cut => sampled.last() is some(run) and cut.period <= run.last)
     and (every i in 1..sampled.size { sampled[i - 1].last < sampled[i].first })
     and every i in 1..steps.size {
@@ -97,8 +102,18 @@ pub fn Cuts.lower(edit self, window: Periods, threshold: Threshold) {
 
 // Forgets the periods before the window.
 pub fn Cuts.narrow(edit self, window: Periods) {
+  proved require @end_by(window.last)
+
+  claim @end_by(window.last) and @steps.size <= window.count() and @sampled.size <= window.count()
+  claim every period in window.first..=window.last {
+    @has_sample(period) == (old self).has_sample(period)
+      and @threshold_in(period) == (old self).threshold_in(period)
+  }
+
   @steps.retain(cut => cut.period >= window.first)
   @sampled.retain(run => run.last >= window.first)
+  proof pigeonhole_in_range(@steps, cut => cut.period, window.first, window.last + 1)
+  proof pigeonhole_in_range(@sampled, run => run.last, window.first, window.last + 1)
 }
 
 pub fn Cuts.current_threshold(self, now: Int) -> Threshold {

@@ -25,3 +25,11 @@ fn track<K: Key + Copy + Owned>(
   tracker.advance(now)
   tracker.report(10)
 }
+
+pub fn restore_numbers(saved: [u8], settings: Settings) -> List<u8> {
+  Tracker<Int>.restore(saved, hash_number, settings).save()
+}
+
+pub fn restore_texts(saved: [u8], settings: Settings) -> List<u8> {
+  Tracker<Text>.restore(saved, hash_text, settings).save()
+}

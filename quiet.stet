@@ -103,17 +103,28 @@ pub type Tracker<K: Key + Copy + Owned> {
 
   // Every sample that was ever taken, even if it has been dropped. Only the proofs have this too.
   taken: ProofOnly<List<Pick>> = proof_only([]),
+
+  // Whether those two go back to the start. They aren't saved, so a restored tracker has lost them.
+  has_history: ProofOnly<Bool> = proof_only(true),
+
+  // The share, or the smallest that it has been if the settings were changed.
+  least_share: ProofOnly<Int>,
 }
   // The trails agree with what was observed.
   claim every sighting in @seen { @periods is some(window) and sighting.period <= window.last }
   claim every sighting in @seen { @seen.count(each => each == sighting) == 1 }
-  claim every key, trail in @trails { is_exact(trail, key, @seen) }
-  claim every key, trail in @trails { knows_absences(trail, key, @seen) }
+  claim if @has_history {
+    every key, trail in @trails { is_exact(trail, key, @seen) }
+  }
+  claim if @has_history {
+    every key, trail in @trails { knows_absences(trail, key, @seen) }
+  }
 
-  // The window and the sampler are in step.
+  // The window, the trails and the sampler are in step.
   claim if @periods is some(window) { window.count() <= @settings.window }
+  claim every _, trail in @trails { @periods is some(window) and trail.last_seen <= window.last }
   claim if @periods is some(window) { @sampler.is_up_to(window) } else { @sampler.is_new() }
-  claim if @periods is some(window) {
+  claim if @has_history and @periods is some(window) {
     every _, trail in @trails {
       every sample in trail.samples {
         sample.period < window.first or @sampler.cuts.has_sample(sample.period)
@@ -122,11 +133,14 @@ pub type Tracker<K: Key + Copy + Owned> {
   }
 
   // However busy the other periods are, each keeps its share of the samples that it was given.
-  claim if @periods is some(window) {
-    shares.keeps_shares(@sampler, @taken, window, @settings.share())
+  claim 0 <= @least_share <= @settings.share()
+  claim if @has_history and @periods is some(window) {
+    shares.keeps_shares(@sampler, @taken, window, @least_share)
   }
-  claim every area: Area { thinning.count_in(@trails, area) <= area.count(@taken) }
-  claim if @periods is some(window) {
+  claim if @has_history {
+    every area: Area { thinning.count_in(@trails, area) <= area.count(@taken) }
+  }
+  claim if @has_history and @periods is some(window) {
     every period in window.first..=window.last {
       if @sampler.cuts.has_sample(period) { below(period, priority_count).count(@taken) > 0 }
     }
@@ -150,6 +164,11 @@ pub type Tracker<K: Key + Copy + Owned> {
     identical(@hash, old @hash) and @sampler.requested == old @sampler.requested
   }
 
+  // A tracker that's never restored always has its history, and its full share.
+  claim every pub method {
+    @has_history == old @has_history and @least_share == old @least_share
+  }
+
   // Nothing but advance can move the window by more than the longest step.
   claim every pub method except [advance] {
     if @periods is some(window) { not (old self).is_too_far(window.last) }
@@ -164,6 +183,7 @@ pub type Tracker<K: Key + Copy + Owned> {
 pub fn Tracker.new(take hash: fn(K) -> u64, settings: Settings) -> Tracker<K> {
   claim result.seen.size == 0 and result.taken.size == 0 and result.is_faithful()
   claim result.periods is none and result.sample_count == 0 and identical(result.settings, settings)
+  claim result.has_history and result.least_share == settings.share()
   claim identical(result.hash, old hash) and result.sampler.is_new()
   claim (sampling.rate_of(result.sampler.requested) - settings.rate).abs() <= 1e-15
 
@@ -174,6 +194,7 @@ pub fn Tracker.new(take hash: fn(K) -> u64, settings: Settings) -> Tracker<K> {
     periods: none,
     trails: Map(),
     sample_count: 0,
+    least_share: proof_only(settings.share()),
   }
 }
 
@@ -258,9 +279,10 @@ fn Tracker.record(edit self, key: K, window: Periods) -> Bool {
     thinning.count_in(@trails, area) <= thinning.count_in(old @trails, area) + 1
   }
 
-  claim if (old self).lacks_no_sample(window) { @lacks_no_sample(window) }
-  claim if (old self).has_no_stray_sample(window) { @has_no_stray_sample(window) }
-  claim if (old self).lacks_no_sample(window)
+  claim if @has_history and (old self).lacks_no_sample(window) { @lacks_no_sample(window) }
+  claim if @has_history and (old self).has_no_stray_sample(window) { @has_no_stray_sample(window) }
+  claim if @has_history
+      and (old self).lacks_no_sample(window)
       and (old @seen).has(Sighting { key, period: window.last }) {
     identical(self, old self)
   }
@@ -268,14 +290,25 @@ fn Tracker.record(edit self, key: K, window: Periods) -> Bool {
   period = window.last
   spec before = @seen
   @seen = proof_only(with_sighting(@seen, key, period))
-  proof history.trails_stay_right(@trails, before, key, period)
+  prove if @has_history {
+    every name, trail in @trails { knows_absences(trail, name, @seen) }
+  } by {
+    history.trails_stay_right(@trails, before, key, period)
+  }
+
   threshold = @sampler.current_threshold(period)
   if edit @trails.get(key) is some(trail) {
     if trail.last_seen == period { return false }
     priority = priority_of(@hash(key), period)
     spec earlier = trail
     trail.add(period, if priority < threshold { priority } else { none })
-    proof history.key_returns(earlier, trail, key, before, period)
+    prove if (old self).has_history {
+      is_exact(trail, key, with_sighting(before, key, period))
+        and knows_absences(trail, key, with_sighting(before, key, period))
+    } by {
+      history.key_returns(earlier, trail, key, before, period)
+    }
+
     prove if (old self).has_no_stray_sample(window) {
       (old self).are_chosen(key, trail.samples, window)
     }
@@ -300,11 +333,16 @@ fn Tracker.record(edit self, key: K, window: Periods) -> Bool {
 fn Tracker.make_room(edit self, window: Periods) {
   proved require @periods == window
 
-  claim if (old self).lacks_no_sample(window) { @lacks_no_sample(window) }
-  claim if (old self).has_no_stray_sample(window) { @has_no_stray_sample(window) }
-  claim identical(@seen, old @seen) and identical(@settings, old @settings)
-  claim identical(@taken, old @taken)
-  claim @periods == old @periods and @sample_count <= @settings.capacity
+  claim if @has_history and (old self).lacks_no_sample(window) { @lacks_no_sample(window) }
+  claim if @has_history and (old self).has_no_stray_sample(window) { @has_no_stray_sample(window) }
+  claim identical(self, Tracker {
+    ..old self,
+    sampler: @sampler,
+    trails: @trails,
+    sample_count: @sample_count,
+  })
+
+  claim @sample_count <= @settings.capacity
   claim identical(@sampler, old @sampler) or @was_lowered_to_fit(old self, window, 0)
 
   target = @settings.target()
@@ -314,15 +352,18 @@ fn Tracker.make_room(edit self, window: Periods) {
     sieve = shares.sieve_to_fit(live, window, @settings.share(), target, @sampler)
     spec before = @sampler
     @sampler.lower(window, sieve)
-    proof shares.lowering_keeps_shares(
-      before,
-      @sampler,
-      sieve,
-      live,
-      @taken,
-      window,
-      @settings.share(),
-    )
+    prove if @has_history { shares.keeps_shares(@sampler, @taken, window, @least_share) } by {
+      shares.lowering_keeps_shares(
+        before,
+        @sampler,
+        sieve,
+        live,
+        @taken,
+        window,
+        @settings.share(),
+        @least_share,
+      )
+    }
   }
 
   // Whether or not a rate was lowered, the samples that survive are those that are still chosen.
@@ -349,15 +390,19 @@ pub fn Tracker.report(self, top: Size) -> Report<K> {
   }
 
   // The guaranteed count is never above the truth, and misses nothing since the key was followed.
-  claim every finding in result.findings {
-    result.periods is some(window)
-      and finding.guaranteed <= appearances(@seen, finding.key, window.first)
-      and finding.guaranteed == appearances(@seen, finding.key, finding.followed_since)
+  claim if @has_history {
+    every finding in result.findings {
+      result.periods is some(window)
+        and finding.guaranteed <= appearances(@seen, finding.key, window.first)
+        and finding.guaranteed == appearances(@seen, finding.key, finding.followed_since)
+    }
   }
 
   // The longest absence and the last sighting are the true ones too.
-  claim every finding in result.findings {
-    result.periods is some(window) and history.is_true(finding, @seen, window)
+  claim if @has_history {
+    every finding in result.findings {
+      result.periods is some(window) and history.is_true(finding, @seen, window)
+    }
   }
 
   // A key is listed once, and is counted from the first period of the window that was sampled.
@@ -458,7 +503,11 @@ fn Tracker.findings(self, window: Periods, blinds: [Blind]) -> List<Finding<K>> 
   proved require @periods == window
 
   claim result.all_distinct(finding => finding.key)
-  claim every finding in result { history.is_true(finding, @seen, window) }
+  claim every finding in result { finding.guaranteed >= 1 }
+  claim if @has_history {
+    every finding in result { history.is_true(finding, @seen, window) }
+  }
+
   claim if @is_faithful() {
     every finding in result { @is_first_sample(finding.key, finding.followed_since) }
   }
@@ -499,9 +548,8 @@ fn Tracker.findings(self, window: Periods, blinds: [Blind]) -> List<Finding<K>> 
 fn Tracker.finding(self, key: K, trail: Trail, window: Periods, blinds: [Blind]) -> Finding<K>? {
   proved require @periods == window and @trails.get(key) == trail
 
-  claim if result is some(finding) {
-    finding.key == key and history.is_true(finding, @seen, window)
-  }
+  claim if result is some(finding) { finding.key == key and finding.guaranteed >= 1 }
+  claim if @has_history and result is some(finding) { history.is_true(finding, @seen, window) }
 
   claim if @is_faithful() and result is some(finding) {
     @is_first_sample(key, finding.followed_since)
@@ -516,7 +564,13 @@ fn Tracker.finding(self, key: K, trail: Trail, window: Periods, blinds: [Blind])
   }
 
   evidence = try trail.evidence(window)
-  proof history.last_absence(@seen, key, evidence.followed_since, trail.last_seen, window.last)
+  prove if @has_history {
+    evidence.longest_absence
+      == history.longest_absence(@seen, key, evidence.followed_since, window.last)
+  } by {
+    history.last_absence(@seen, key, evidence.followed_since, trail.last_seen, window.last)
+  }
+
   Finding {
     key,
     guaranteed: evidence.periods,
@@ -585,8 +639,8 @@ spec fn Tracker.is_first_sample(self, key: K, period: Int) -> Bool {
 // Within the window, the samples are just the chosen sightings. This would be a claim of the type,
 // but such a claim can't call the user's hash, which isn't known to return.
 pub spec fn Tracker.is_faithful(self) -> Bool {
-  window = @periods else return true
-  @lacks_no_sample(window) and @has_no_stray_sample(window)
+  window = @periods else return @has_history
+  @has_history and @lacks_no_sample(window) and @has_no_stray_sample(window)
 }
 
 spec fn Tracker.lacks_no_sample(self, window: Periods) -> Bool {

@@ -25,6 +25,10 @@ pub fn Sampler.new(rate: Rate) -> Sampler {
 
 // Puts a saved sampler together again. Returns none if it knows of periods that are yet to come.
 pub fn Sampler.of(rate: Rate, own: PerPeriod, cuts: Cuts, periods: Periods?) -> Sampler? {
+  spec sampler = Sampler { requested: threshold_for(rate), own, cuts }
+  spec fits = if periods is some(window) { sampler.is_up_to(window) } else { sampler.is_new() }
+  claim result == if fits { sampler } else { none }
+
   is_valid = if periods is some(window) {
     cuts.sampled.all(run => run.last <= window.last)
       and (own.thresholds.is_empty()
@@ -92,8 +96,16 @@ pub fn Sampler.lower(edit self, window: Periods, sieve: Sieve) {
   @own = PerPeriod { first: window.first, thresholds }
 }
 
-// Forgets the periods before the window, which has just been shortened.
+// Forgets the periods before the window, which may have just been shortened.
 pub fn Sampler.narrow(edit self, window: Periods) {
+  proved require @is_up_to(window)
+
+  claim @is_up_to(window) and @remembers_at_most(window.count())
+  claim @requested == old @requested and @has_same_rates(old self, window)
+  claim every period in window.first..=window.last {
+    @cuts.has_sample(period) == (old @cuts).has_sample(period)
+  }
+
   @own = @own.from(window.first)
   @cuts.narrow(window)
 }

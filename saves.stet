@@ -10,7 +10,7 @@ import ./margin { Carried }
 import ./report { Periods }
 import ./sampling { Rate }
 import ./sieve { PerPeriod }
-import ./trail { Sample }
+import ./trail { Sample, Trail }
 
 // No text starts like this, so none is taken for a save in some other format.
 const mark: [u8] = [0xff, 'q', 'u', 'i', 'e', 't']
@@ -69,4 +69,10 @@ pub fn decode(saved: [u8]) -> Save fails RestoreError {
   end = saved.size - checksum_size
   if end < header_size or saved.le64(end) != crc.crc64(0, saved[..end]) { fail :damaged }
   bytes.try_decode<Save>(saved[header_size..end]) else fail :damaged
+}
+
+// Claims are written in terms of these definitions, which are never compiled.
+
+pub spec fn SavedTrail.holds(self, trail: Trail) -> Bool {
+  @samples == trail.samples and @last_seen == trail.last_seen and @counted == trail.counted
 }

@@ -59,17 +59,27 @@ pub fn Tracker.restore_with(
 
 // The tracker as it was saved. Returns none if the parts don't fit together.
 fn Tracker.of(save: Save, take hash: fn(K) -> u64, read_key: fn([u8]) -> K?) -> Tracker<K>? {
+  claim if result is some(tracker) {
+    tracker.is_saved_as(save) and identical(tracker.hash, old hash)
+  }
+
   sampler = try Sampler.of(save.rate, save.own, try Cuts.of(save.cuts, save.sampled), save.periods)
   if sampler.longest_list() > save.window { return none }
   if save.periods is some(window) and window.count() > save.window { return none }
 
   var trails = Map<K, Trail>(), sample_count = 0
-  for saved in save.trails {
+  for at, saved in save.trails {
+    invariant trails.size == at and sample_count == thinning.held_count(trails)
+    invariant every i in 0..at { save.trails[i].holds(trails.value_at(i)) }
+    invariant every _, trail in trails {
+      save.periods is some(window) and trail.last_seen <= window.last
+    }
+
     key = try read_key(saved.key)
     window = try save.periods
     if trails.has(key) or saved.last_seen > window.last { return none }
     trails[key] = try Trail.of(saved.samples, saved.last_seen, saved.counted)
-    sample_count += saved.samples.size
+    sample_count = sample_count.checked_add(saved.samples.size) else panic("they're all in memory")
   }
 
   settings = Settings { window: save.window, capacity: save.capacity, rate: save.rate }
@@ -81,6 +91,8 @@ fn Tracker.of(save: Save, take hash: fn(K) -> u64, read_key: fn([u8]) -> K?) -> 
     trails,
     carried: save.carried,
     sample_count,
+    has_history: proof_only(false),
+    least_share: proof_only(settings.share()),
   }
 }
 
@@ -92,6 +104,7 @@ fn Tracker.change_settings(edit self, settings: Settings) {
     @resize(before, settings)
   } else {
     @settings = settings
+    @least_share = proof_only(min(@least_share, settings.share()))
   }
 }
 
@@ -107,6 +120,7 @@ fn Tracker.resize(edit self, before: Periods, settings: Settings) {
 
   window = settings.window_until(before.last, before.first)
   @settings = settings
+  @least_share = proof_only(min(@least_share, settings.share()))
   @periods = window
   @sampler.narrow(window)
   if @sample_count > settings.capacity { @make_room(window) }
@@ -114,4 +128,19 @@ fn Tracker.resize(edit self, before: Periods, settings: Settings) {
   // These would otherwise lapse with the lowered periods, which may expire before the spared ones.
   fresh = margin.margins_for(@sampler.spans(window), @sampler.requested, @load())
   margin.carry(edit @carried, window, margins.at_least(fresh))
+}
+
+// The claims above are written in terms of these definitions, which are never compiled.
+
+spec fn Tracker.is_saved_as(self, save: Save) -> Bool {
+  @settings.window == save.window
+    and @settings.capacity == save.capacity
+    and @settings.rate == save.rate
+    and @periods == save.periods
+    and @sampler.own == save.own
+    and @sampler.cuts.steps == save.cuts
+    and @sampler.cuts.sampled == save.sampled
+    and identical(@carried, save.carried)
+    and @trails.size == save.trails.size
+    and every i in 0..@trails.size { save.trails[i].holds(@trails.value_at(i)) }
 }

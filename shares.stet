@@ -174,8 +174,11 @@ pub proof fn lowering_keeps_shares(
   taken: [Pick],
   window: Periods,
   share: Int,
+  least_share: Int,
 ) {
-  require keeps_shares(before, taken, window, share) and is_fair(sieve, live, window, share, before)
+  require 0 <= least_share <= share
+  require keeps_shares(before, taken, window, least_share)
+    and is_fair(sieve, live, window, share, before)
   require after.requested == before.requested
   require every period in window.first..=window.last {
     after.is_lowered_from(before, sieve, period)
@@ -186,5 +189,5 @@ pub proof fn lowering_keeps_shares(
     if area.first >= window.first { area.count(live) <= area.count(taken) }
   }
 
-  claim keeps_shares(after, taken, window, share)
+  claim keeps_shares(after, taken, window, least_share)
 }

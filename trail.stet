@@ -60,6 +60,16 @@ pub const highest_saved_count = 1 << 62
 
 // Puts a saved trail together again. Returns none if no trail has these parts.
 pub fn Trail.of(samples: [Sample], last_seen: Int, counted: Int) -> Trail? {
+  claim if result is some(trail) {
+    trail.samples == samples and trail.last_seen == last_seen and trail.counted == counted
+  }
+
+  claim every trail: Trail {
+    if trail.samples == samples and trail.last_seen == last_seen and trail.counted == counted {
+      counted > highest_saved_count or result == trail
+    }
+  }
+
   first = try samples.first()
   is_valid = counted <= highest_saved_count
     and samples.all(sample => 0 <= sample.counted_before < counted)
