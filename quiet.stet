@@ -344,6 +344,7 @@ fn Tracker.make_room(edit self, window: Periods) {
 
   claim @sample_count <= @settings.capacity
   claim identical(@sampler, old @sampler) or @was_lowered_to_fit(old self, window, 0)
+  claim @spared_shares(old self, window)
 
   target = @settings.target()
   live = thinning.live_picks(@trails, window.first)
@@ -615,6 +616,17 @@ pub spec fn Tracker.was_lowered_to_fit(
     and every period in window.first..=window.last {
       @sampler.threshold_in(period) <= before.sampler.threshold_in(period)
     }
+}
+
+// A period's rate only fell if it still lets through its share of the samples that it held, or the
+// next ones tie and would take it past that. So one that held fewer kept its rate.
+spec fn Tracker.spared_shares(self, before: Tracker<K>, window: Periods) -> Bool {
+  every period in window.first..=window.last {
+    threshold = @sampler.threshold_in(period)
+    threshold == before.sampler.threshold_in(period)
+      or thinning.count_in(before.trails, below(period, threshold)) >= @settings.share()
+      or thinning.count_in(before.trails, below(period, threshold + 1)) > @settings.share()
+  }
 }
 
 // Whether the pair's hash is within the rate that a report gives for its period.

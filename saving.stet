@@ -43,22 +43,25 @@ pub fn Tracker.restore_with(
   settings: Settings,
   read_key: fn([u8]) -> K?,
 ) -> Tracker<K> fails RestoreError {
+  claim if succeeds {
+    identical(result.settings, settings) and result.sample_count <= settings.capacity
+  }
+
   save = saves.decode(saved)
   var tracker = Tracker<K>.of(save, hash, read_key) else fail :damaged
   if settings.rate != save.rate {
     fail :different_rate(Rates { saved: save.rate, requested: settings.rate })
   }
 
-  for at, trail in save.trails {
-    if tracker.hash(tracker.trails.key_at(at)) != trail.hash { fail :different_hash }
-  }
-
+  hashes = tracker.trails.map((key, _) => tracker.hash(key))
+  if hashes != save.trails.map(trail => trail.hash) { fail :different_hash }
   tracker.change_settings(settings)
   tracker
 }
 
 // The tracker as it was saved. Returns none if the parts don't fit together.
 fn Tracker.of(save: Save, take hash: fn(K) -> u64, read_key: fn([u8]) -> K?) -> Tracker<K>? {
+  claim if result is some(tracker) { tracker.sample_count <= save.capacity }
   claim if result is some(tracker) {
     tracker.is_saved_as(save) and identical(tracker.hash, old hash)
   }
@@ -82,6 +85,7 @@ fn Tracker.of(save: Save, take hash: fn(K) -> u64, read_key: fn([u8]) -> K?) -> 
     sample_count = sample_count.checked_add(saved.samples.size) else panic("they're all in memory")
   }
 
+  if sample_count > save.capacity { return none }
   settings = Settings { window: save.window, capacity: save.capacity, rate: save.rate }
   Tracker {
     settings,
@@ -97,7 +101,14 @@ fn Tracker.of(save: Save, take hash: fn(K) -> u64, read_key: fn([u8]) -> K?) -> 
 }
 
 fn Tracker.change_settings(edit self, settings: Settings) {
-  proved require settings.rate == @settings.rate
+  proved require settings.rate == @settings.rate and @sample_count <= @settings.capacity
+
+  claim @is_changed_from(old self, settings)
+
+  // With the same window and capacity, there's nothing else to change.
+  claim if settings.window == old @settings.window and settings.capacity == old @settings.capacity {
+    identical(self, Tracker { ..old self, settings })
+  }
 
   is_resized = settings.window != @settings.window or settings.capacity != @settings.capacity
   if is_resized and @periods is some(before) {
@@ -110,6 +121,8 @@ fn Tracker.change_settings(edit self, settings: Settings) {
 
 fn Tracker.resize(edit self, before: Periods, settings: Settings) {
   proved require @periods == before and settings.rate == @settings.rate
+
+  claim @is_changed_from(old self, settings)
 
   spans = @sampler.spans(before)
   var margins = margin.margins_for(spans, @sampler.requested, @load())
@@ -143,4 +156,28 @@ spec fn Tracker.is_saved_as(self, save: Save) -> Bool {
     and identical(@carried, save.carried)
     and @trails.size == save.trails.size
     and every i in 0..@trails.size { save.trails[i].holds(@trails.value_at(i)) }
+}
+
+// All that a change of settings has to do, and to leave alone.
+spec fn Tracker.is_changed_from(self, before: Tracker<K>, settings: Settings) -> Bool {
+  identical(@settings, settings)
+    and @sample_count <= settings.capacity
+    and identical(@hash, before.hash)
+    and identical(@seen, before.seen)
+    and @has_history == before.has_history
+    and @least_share == min(before.least_share, settings.share())
+    and (@is_faithful() or not before.is_faithful())
+    and if before.periods is some(saved) {
+      @has_moved_on(saved, saved.last)
+        and @periods is some(window)
+        and if before.sample_count <= settings.capacity {
+          identical(@trails, before.trails) and @sampler.has_same_rates(before.sampler, window)
+        } else {
+          @spared_shares(before, window)
+            and (@sampler.has_same_rates(before.sampler, window)
+              or @was_lowered_to_fit(before, window, 0))
+        }
+    } else {
+      @periods is none
+    }
 }

@@ -74,7 +74,7 @@ test "a save with an extreme number in it does no harm" {
 
 test "a save whose parts don't fit together is damaged" {
   var save = saves.decode(veteran().save())
-  match each(0..13) {
+  match each(0..14) {
     0 => save.periods = none
     1 => save.window = 3
     2 => save.own = PerPeriod { first: 2, thresholds: [1, 1, 1, 1, 1] }
@@ -87,6 +87,7 @@ test "a save whose parts don't fit together is damaged" {
     9 => save.trails[0].last_seen = 6
     10 => save.trails[0].counted = Int.max_value()
     11 => save.trails[0].samples.push(save.trails[0].samples[0])
+    12 => save.capacity = 2
     else => save.trails[0].samples.clear()
   }
 
