@@ -33,3 +33,7 @@ pub fn restore_numbers(saved: [u8], settings: Settings) -> List<u8> {
 pub fn restore_texts(saved: [u8], settings: Settings) -> List<u8> {
   Tracker<Text>.restore(saved, hash_text, settings).save()
 }
+
+pub fn restart_numbers(tracker: Tracker<Int>) -> Tracker<Int> { tracker.restarted() }
+
+pub fn restart_texts(tracker: Tracker<Text>) -> Tracker<Text> { tracker.restarted() }

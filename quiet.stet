@@ -146,6 +146,8 @@ pub type Tracker<K: Key + Copy + Owned> {
     }
   }
 
+  claim @sampler.requested == sampling.threshold_for(@settings.rate)
+
   // A rate of 1 asks for every pair.
   claim if @settings.rate == 1.0 { @sampler.requested == sampling.priority_count }
 

@@ -18,6 +18,7 @@ pub data Span { periods: Periods, threshold: Threshold }
 
 pub fn Sampler.new(rate: Rate) -> Sampler {
   claim result.is_new() and (rate_of(result.requested) - rate).abs() <= 1e-15
+  claim result.requested == threshold_for(rate)
   claim if rate == 1.0 { result.requested == priority_count }
 
   Sampler { requested: threshold_for(rate), cuts: Cuts.new() }

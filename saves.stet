@@ -56,6 +56,8 @@ pub RestoreError is Shown {
 }
 
 pub fn encode(save: Save) -> List<u8> {
+  claim spells(result, save)
+
   var out = concat([mark, [format], bytes.encode(save)])
   out.put_le64(crc.crc64(0, out))
   out
@@ -63,6 +65,10 @@ pub fn encode(save: Save) -> List<u8> {
 
 // Anyone can work out a checksum, so the result may still be something that no tracker could hold.
 pub fn decode(saved: [u8]) -> Save fails RestoreError {
+  claim every save: Save {
+    if spells(saved, save) { succeeds and identical(result, save) }
+  }
+
   if saved.size < header_size or not saved.starts_with(mark) { fail :damaged }
   if saved[mark.size] != format { fail :unknown_format(saved[mark.size]) }
 
@@ -75,4 +81,13 @@ pub fn decode(saved: [u8]) -> Save fails RestoreError {
 
 pub spec fn SavedTrail.holds(self, trail: Trail) -> Bool {
   @samples == trail.samples and @last_seen == trail.last_seen and @counted == trail.counted
+}
+
+pub spec fn spells(saved: [u8], save: Save) -> Bool {
+  end = saved.size - checksum_size
+  end >= header_size
+    and saved[..mark.size] == mark
+    and saved[mark.size] == format
+    and bytes.spells(saved[header_size..end], save)
+    and little_endian(saved[end..]) == crc.crc64_of(0, saved[..end])
 }

@@ -8,7 +8,13 @@ pub fn Tracker.save<K: Key + Copy + Owned + Bytes<bytes.Anywhere>>(self) -> List
 
 // Returns the tracker's state, for keys of any type.
 pub fn Tracker.save_with(self, write_key: fn(K) -> List<u8>) -> List<u8> {
-  saves.encode(Save {
+  saves.encode(@state(write_key))
+}
+
+fn Tracker.state(self, write_key: fn(K) -> List<u8>) -> Save {
+  claim @is_saved_as(result)
+
+  Save {
     window: @settings.window,
     capacity: @settings.capacity,
     rate: @settings.rate,
@@ -24,7 +30,7 @@ pub fn Tracker.save_with(self, write_key: fn(K) -> List<u8>) -> List<u8> {
       last_seen: trail.last_seen,
       counted: trail.counted,
     }),
-  })
+  }
 }
 
 // Carries on from what `save` returned. Any setting but the rate may differ from the saved one.
@@ -66,6 +72,16 @@ fn Tracker.of(save: Save, take hash: fn(K) -> u64, read_key: fn([u8]) -> K?) -> 
     tracker.is_saved_as(save) and identical(tracker.hash, old hash)
   }
 
+  claim every original: Tracker<K> {
+    if original.is_saved_as(save)
+        and original.can_be_restored()
+        and every i in 0..save.trails.size {
+          read_key(save.trails[i].key) == original.trails.key_at(i)
+        } {
+      result is some(tracker) and tracker.has_same_trails(original)
+    }
+  }
+
   sampler = try Sampler.of(save.rate, save.own, try Cuts.of(save.cuts, save.sampled), save.periods)
   if sampler.longest_list() > save.window { return none }
   if save.periods is some(window) and window.count() > save.window { return none }
@@ -74,6 +90,7 @@ fn Tracker.of(save: Save, take hash: fn(K) -> u64, read_key: fn([u8]) -> K?) -> 
   for at, saved in save.trails {
     invariant trails.size == at and sample_count == thinning.held_count(trails)
     invariant every i in 0..at { save.trails[i].holds(trails.value_at(i)) }
+    invariant every i in 0..at { read_key(save.trails[i].key) == trails.key_at(i) }
     invariant every _, trail in trails {
       save.periods is some(window) and trail.last_seen <= window.last
     }
@@ -143,6 +160,22 @@ fn Tracker.resize(edit self, before: Periods, settings: Settings) {
   margin.carry(edit @carried, window, margins.at_least(fresh))
 }
 
+// This is only here for its claim. No answer can depend on the fields that only proofs have.
+internal fn Tracker.restarted<K: Key + Copy + Owned + Bytes<bytes.Anywhere>>(self) -> Tracker<K> {
+  claim if @can_be_restored() {
+    succeeds and result.has_same_trails(self) and identical(result, Tracker {
+      ..self,
+      trails: result.trails,
+      seen: result.seen,
+      taken: result.taken,
+      has_history: result.has_history,
+      least_share: result.least_share,
+    })
+  }
+
+  Tracker<K>.restore(@save(), @hash, @settings)
+}
+
 // The claims above are written in terms of these definitions, which are never compiled.
 
 spec fn Tracker.is_saved_as(self, save: Save) -> Bool {
@@ -180,4 +213,17 @@ spec fn Tracker.is_changed_from(self, before: Tracker<K>, settings: Settings) ->
     } else {
       @periods is none
     }
+}
+
+spec fn Tracker.can_be_restored(self) -> Bool {
+  @sample_count <= @settings.capacity
+    and every _, each in @trails { each.counted <= trail.highest_saved_count }
+}
+
+// The same keys and trails, in the same order. Only the map's hash table may differ.
+spec fn Tracker.has_same_trails(self, other: Tracker<K>) -> Bool {
+  @trails.size == other.trails.size and every i in 0..@trails.size {
+    identical(@trails.key_at(i), other.trails.key_at(i))
+      and @trails.value_at(i) == other.trails.value_at(i)
+  }
 }
