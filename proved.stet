@@ -7,12 +7,16 @@ fn hash_number(key: Int) -> u64 { u64.wrap(key) }
 
 fn hash_text(key: Str) -> u64 { xxh.xxh64(key) }
 
+fn for_numbers(settings: Settings) -> Tracker<Int> { Tracker<Int>.new(hash_number, settings) }
+
+fn for_texts(settings: Settings) -> Tracker<Text> { Tracker<Text>.new(hash_text, settings) }
+
 pub fn track_number(settings: Settings, key: Int, seen_in: Int, now: Int) -> Report<Int> {
-  track(Tracker<Int>.new(hash_number, settings), key, seen_in, now)
+  track(for_numbers(settings), key, seen_in, now)
 }
 
 pub fn track_text(settings: Settings, key: Text, seen_in: Int, now: Int) -> Report<Text> {
-  track(Tracker<Text>.new(hash_text, settings), key, seen_in, now)
+  track(for_texts(settings), key, seen_in, now)
 }
 
 fn track<K: Key + Copy + Owned>(
@@ -26,14 +30,19 @@ fn track<K: Key + Copy + Owned>(
   tracker.report(10)
 }
 
-pub fn restore_numbers(saved: [u8], settings: Settings) -> List<u8> {
-  Tracker<Int>.restore(saved, hash_number, settings).save()
+// Saving and restoring with the same hash and settings succeeds, and gives the same tracker.
+pub fn restart_numbers(tracker: Tracker<Int>, settings: Settings) -> Tracker<Int> {
+  claim if tracker.is_set_up_like(for_numbers(settings)) and tracker.can_be_restored() {
+    succeeds and result.is_copy_of(tracker)
+  }
+
+  Tracker<Int>.restore(tracker.save(), hash_number, settings)
 }
 
-pub fn restore_texts(saved: [u8], settings: Settings) -> List<u8> {
-  Tracker<Text>.restore(saved, hash_text, settings).save()
+pub fn restart_texts(tracker: Tracker<Text>, settings: Settings) -> Tracker<Text> {
+  claim if tracker.is_set_up_like(for_texts(settings)) and tracker.can_be_restored() {
+    succeeds and result.is_copy_of(tracker)
+  }
+
+  Tracker<Text>.restore(tracker.save(), hash_text, settings)
 }
-
-pub fn restart_numbers(tracker: Tracker<Int>) -> Tracker<Int> { tracker.restarted() }
-
-pub fn restart_texts(tracker: Tracker<Text>) -> Tracker<Text> { tracker.restarted() }

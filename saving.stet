@@ -13,6 +13,7 @@ pub fn Tracker.save_with(self, write_key: fn(K) -> List<u8>) -> List<u8> {
 
 fn Tracker.state(self, write_key: fn(K) -> List<u8>) -> Save {
   claim @is_saved_as(result)
+  claim every i in 0..@trails.size { result.trails[i].hash == @hash(@trails.key_at(i)) }
 
   Save {
     window: @settings.window,
@@ -49,6 +50,7 @@ pub fn Tracker.restore_with(
   settings: Settings,
   read_key: fn([u8]) -> K?,
 ) -> Tracker<K> fails RestoreError {
+  claim if succeeds { identical(result.hash, old hash) }
   claim if succeeds {
     identical(result.settings, settings) and result.sample_count <= settings.capacity
   }
@@ -160,22 +162,6 @@ fn Tracker.resize(edit self, before: Periods, settings: Settings) {
   margin.carry(edit @carried, window, margins.at_least(fresh))
 }
 
-// This is only here for its claim. No answer can depend on the fields that only proofs have.
-internal fn Tracker.restarted<K: Key + Copy + Owned + Bytes<bytes.Anywhere>>(self) -> Tracker<K> {
-  claim if @can_be_restored() {
-    succeeds and result.has_same_trails(self) and identical(result, Tracker {
-      ..self,
-      trails: result.trails,
-      seen: result.seen,
-      taken: result.taken,
-      has_history: result.has_history,
-      least_share: result.least_share,
-    })
-  }
-
-  Tracker<K>.restore(@save(), @hash, @settings)
-}
-
 // The claims above are written in terms of these definitions, which are never compiled.
 
 spec fn Tracker.is_saved_as(self, save: Save) -> Bool {
@@ -215,7 +201,12 @@ spec fn Tracker.is_changed_from(self, before: Tracker<K>, settings: Settings) ->
     }
 }
 
-spec fn Tracker.can_be_restored(self) -> Bool {
+pub spec fn Tracker.is_set_up_like(self, other: Tracker<K>) -> Bool {
+  identical(@hash, other.hash) and identical(@settings, other.settings)
+}
+
+// Every tracker is within its capacity after each call, and none can count this far.
+pub spec fn Tracker.can_be_restored(self) -> Bool {
   @sample_count <= @settings.capacity
     and every _, each in @trails { each.counted <= trail.highest_saved_count }
 }
@@ -226,4 +217,16 @@ spec fn Tracker.has_same_trails(self, other: Tracker<K>) -> Bool {
     identical(@trails.key_at(i), other.trails.key_at(i))
       and @trails.value_at(i) == other.trails.value_at(i)
   }
+}
+
+// They're the same but for the fields that only proofs have, on which no answer can depend.
+pub spec fn Tracker.is_copy_of(self, other: Tracker<K>) -> Bool {
+  @has_same_trails(other) and identical(self, Tracker {
+    ..other,
+    trails: @trails,
+    seen: @seen,
+    taken: @taken,
+    has_history: @has_history,
+    least_share: @least_share,
+  })
 }
