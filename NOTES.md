@@ -1,12 +1,13 @@
 # Notes
 
 ## Open questions
-- Should a tracker that was never restored state a lower chance, in two cases where it breaks rule 6?
-  Both need a tiny capacity, and both are left as they were, since such a tracker has to keep its
-  answers. A restored one has them too, as they don't come from the change of settings.
+- Should a tracker that was never restored state a lower chance in these two cases, which break
+  rule 6? They were found in a sweep of capacities up to 24, and shrink as the capacity grows. Both
+  are left as they were, since such a tracker has to keep its answers. A restored one has them too,
+  as they don't come from the change of settings.
   - At a rate of 1, for a key that appears only in the newest period, or late in its period. With a
-    window of 6, a capacity of 4 and 36 keys a night, the fifth night's are promised 9% too much. The
-    worst found at a capacity of 12 was 4%.
+    window of 6, a capacity of 4 and 36 keys a night, the fifth night's are promised 9% too much.
+    The worst found at a capacity of 12 was 4%.
   - Below a rate of 1, once every lowered period has expired but a later one that was spared hasn't.
     With a window of 2, a capacity of 1, a rate of 0.2 and nights of 60, 3 and 0 keys, the second
     night's are promised 3.5 times their chance.

@@ -58,6 +58,56 @@ fn main() {
 
 That prints `Skipped night 30000, as it's only 30`, and counts the other two nights.
 
+### A nightly job
+`save` gives a tracker's state as bytes, and `restore` carries on from them. This job is given
+a file to keep them in and the night's number, and reads one error from each line of its input.
+
+```stet file=nightly.stet
+import io
+import local/quiet { Settings, Tracker }
+import xxh
+
+const settings = Settings { window: 30 }
+
+fn hash_error(error: Str) -> u64 { xxh.xxh64(error) }
+
+// Only a missing file starts afresh. Any other failure stops the job, and leaves the file alone.
+fn load(path: Path) -> Tracker<Text> {
+  if not io.exists(path) { return Tracker<Text>.new(hash_error, settings) }
+  Tracker<Text>.restore(io.read(path), hash_error, settings)
+}
+
+fn usage() -> u8 {
+  Log.line("usage: nightly FILE NIGHT < errors.log")
+  2
+}
+
+fn main() -> u8 {
+  [file, number] = Env.args() else return usage()
+  night = number.to_int() else return usage()
+  path: Path = "{file}"
+  var tracker = load(path)
+  tracker.advance(night)  // Evidence expires on a night with no errors too.
+  io.each_stdin_line(line => tracker.observe(line.utf8_lossy(), night))
+
+  report = tracker.report(10)
+  for finding in report.findings {
+    Console.print("{finding.key}: at least {finding.guaranteed} of the nights")
+  }
+
+  if report.is_rate_lowered { Console.print("The rate was lowered. Try a larger capacity.") }
+
+  // This writes another file and renames it, so a crash leaves the old save or the new one.
+  io.save_private(path, tracker.save())
+  0
+}
+```
+
+After `echo "backup failed" | nightly errors.quiet 1` and the same for night 2, it prints
+`backup failed: at least 2 of the nights`. Giving the latest night again changes nothing, so it's
+safe to retry after a crash. Take the night from a clock that you trust, as in
+`$(($(date +%s) / 86400))`. If your package.stet has `limits`, add `may edit $1` to them.
+
 ## How it works
 Each key and period pair is sampled or not by its hash, so being busy within a period is no help.
 From a key's first sample in the window, every period in which it appears is counted. When that
@@ -102,7 +152,7 @@ same hash stand or fall together.
 | `findings`, `periods` | The keys, and the window, which is none until the first period. |
 | `is_rate_lowered` | Whether memory forced the rate down anywhere in the window. |
 | `stretches` | The rate at which each run of periods was sampled, oldest first. Rates may fall as well as rise. Each has a `margin`, the part of its rate that the chance of detection doesn't count on. |
-| `chance_of_detection(n)` | The chance that a key which appeared in n periods is being followed, if those had the lowest rates. Such a key may still rank below `top`. It supposes that the hashes look random. On average over many streams it's no higher than the share that's found, and at a small capacity it runs low, as below. |
+| `chance_of_detection(n)` | The chance that a key which appeared in n periods is being followed, if those had the lowest rates. Such a key may still rank below `top`. It supposes that the hashes look random. On average over many streams it's no higher than the share that's found, and at a small capacity it runs low, as below. NOTES.md has two exceptions, which were found at tiny capacities. |
 
 For a key in every period of an evenly busy stream, the stated chance was lower than the share found
 by up to this much of that share:
@@ -112,18 +162,60 @@ by up to this much of that share:
 | `rate` is 1 | 50% | 20% | 8% | 5% | 1% | 0.2% |
 | `rate` is below 1 | 75% | 45% | 30% | 20% | 7% | 2% |
 
-Below a `rate` of 1, a period can owe its rate to the keys that it missed. So once a rate was lowered
-or the tracker is three quarters full, the margin is 0.5 / √capacity, which is 0.16% by default. Once
-one was lowered, a period that still has the requested rate first counts for only share / (share + 1)
-of it, or for the window's lowest rate if that's more. Otherwise the margin is 0.
+Below a `rate` of 1, a period can owe its rate to the keys that it missed. So once a rate was
+lowered or the tracker is three quarters full, the margin is 0.5 / √capacity, which is 0.16% by
+default. Once one was lowered, a period that still has the requested rate first counts for only
+share / (share + 1) of it, or for the window's lowest rate if that's more. Otherwise the margin is
+0, unless the settings were changed, as below.
 
 A sighting takes constant time on average, and a report looks at every followed key and stretch. With
 Int keys and the default capacity, bench/main.stet measured under 100 ns a sighting and about 5 ms a
 report. A sighting took 200 to 300 ns with a share of 1, and a report of a million stretches 100 ms.
 
+## Saving and restoring
+| Call | What it does |
+|-|-|
+| `save()` | Returns the tracker's state as bytes, at any moment, and leaves it unchanged. The key has to be a whole number, a Text or any other type that `is Bytes`. The same calls always give the same bytes. |
+| `Tracker<K>.restore(saved, hash, settings)` | Carries on from those bytes, or fails with a `RestoreError`. With the same settings, every later answer is what it would have been without the stop. |
+| `save_with(write_key)` | Saves keys of any type. `write_key` returns a key's bytes. |
+| `Tracker<K>.restore_with(saved, hash, settings, read_key)` | Restores those. `read_key` turns the bytes into the key again, or returns none if they aren't one. |
+
+**A save holds the keys unencrypted,** along with their hashes, so keep it as private as the logs.
+It takes about 30 bytes for each sample, or up to 70 with very large period numbers, plus the keys.
+With 100,000 Int keys in one period that's 3 MB, and saving and restoring each took under 30 ms.
+
+The settings may differ from the saved ones:
+
+| Change | What happens |
+|-|-|
+| A shorter `window` | Its oldest periods expire at once, and never come back. |
+| A longer `window` | It starts where the saved one did, and grows as periods pass. |
+| `capacity` | If `sample_count` fits in it, no sample is dropped and no rate changes, not even the current period's. Otherwise the tracker makes room at once, as a full one does. |
+| The share | It follows the new settings. A period that was thinned below its new share gets nothing back, and loses no more unless it outgrows that share. |
+| `longest_step` | The new one, or none, applies from the next sighting. |
+| `rate` | It can't change. |
+
+When the window or the capacity changes, the periods that are in the window keep at least the
+margins that they had, until they expire. If either shrinks while a rate is lowered, those that are
+lowered get a margin of at least 0.5 / √capacity, even at a `rate` of 1.
+
+| `RestoreError` | Meaning |
+|-|-|
+| `:unknown_format(number)` | The save is marked with a format that this version doesn't know. This one writes format 1. |
+| `:damaged` | The bytes are empty, cut short, added to, altered or not a save, or their keys can't be read. |
+| `:different_rate(rates)` | `rates.saved` isn't `rates.requested`. |
+| `:different_hash` | The hash function gives another answer for some saved key. If yours has a secret, keep that from one run to the next. |
+
+If several apply, it's the first. Each can be shown to a person, as in `"{e}"`. The checks have two
+limits:
+- **A careful forgery may be accepted,** since damage is found by a CRC-64, which anyone can work
+  out. Its reports may then be false. But no bytes cause a panic, or take time or memory out of
+  proportion to their length and the settings, so long as your `hash` and `read_key` don't.
+- **Any hash function is accepted if no key was saved,** as is one that only differs for other keys.
+
 ## What's proved
 These hold after any series of calls, and compare the tracker with a record of every sighting, and
-of every sample that it took.
+of every sample that it took. The last list says how much of that holds once it's restored.
 
 **Counts**
 - Repeating a key within one period leaves the whole tracker as it was, whatever came in between.
@@ -159,7 +251,25 @@ of every sample that it took.
   in which it remembers rates has no more entries than `window`.
 - No stream makes the tracker panic, short of overflowing a 64-bit count of sightings or samples.
 
+**A restored tracker**
+- Saving and restoring with the same hash and settings succeeds, and gives the same tracker, field
+  by field and with its keys in the same order, unless a key has been counted over 2^62 times. No
+  answer depends on anything else, so all of the above carries on.
+- Other settings are then applied by a step that keeps the counts, the keys that are listed and the
+  rates true to the record, so what's proved of those carries on too.
+- That step moves the window as described, and leaves the tracker within its capacity. If the
+  samples fit, it changes none of them, and no rate. Otherwise it lowers rates only as a full
+  tracker does.
+- Whenever room is made, a period that holds less than its current share keeps its rate, and any
+  other's rate still lets that share through, apart from ties. The rule about the samples that a
+  period has ever had is proved for the smallest share that the tracker has had.
+- Whatever the bytes, restoring doesn't panic, and what's proved of the window and memory holds of a
+  tracker that it returns.
+
 ### Where the proofs stop
+- A save doesn't hold the record of sightings. So the round trip and the change of settings are
+  proved one at a time, and the prover doesn't itself join them. The round trip is proved for `save`
+  and `restore`, and is only tested with a caller's own `write_key` and `read_key`.
 - They're checked for keys of Int and Text, with this project's hash functions, and suppose that the
   hash function returns and that Stet's standard library keeps its claims.
 - They take "sampled" to mean that a 53-bit number made from the hash and the period is under a
@@ -176,9 +286,17 @@ of every sample that it took.
 - That the busier periods get a common rate, and that it's just above the last sample kept, is
   compared with the model.
 - The order of keys that tie on both count and absence is compared with the model too.
+- After a change of settings, the margins are compared with the model, and the chance is measured on
+  drawn streams and changes.
+- That damaged bytes, another rate and another hash are refused, and in that order. Every cut and
+  every one-byte change of a save is tried. So are forged saves, and one in format 1 that must
+  always be read.
+- That the same calls give the same bytes, and the size and speed of the largest saves.
+  test/nightly.sh builds and runs the nightly job above.
 
-The model also checks each finding, each rate and `sample_count`. It's given repeats, negative periods
-and sightings that are late or too far ahead, and runs at both ends of the Ints.
+The model also checks each finding, each rate and `sample_count`. It's given repeats, negative
+periods, sightings that are late or too far ahead, and restarts with the same or other settings, and
+runs at both ends of the Ints.
 
 ## What's checked at run time
 The ranges of the settings and of a call's arguments, unless the caller's compiler proves them.
