@@ -1,26 +1,24 @@
 # Notes
 
 ## Open questions
-- Should a tracker that was never restored state a lower chance in these two cases, which break
-  rule 6? They were found in a sweep of capacities up to 24, and shrink as the capacity grows. Both
-  are left as they were, since such a tracker has to keep its answers. A restored one has them too,
-  as they don't come from the change of settings.
-  - At a rate of 1, for a key that appears only in the newest period, or late in its period. With a
-    window of 6, a capacity of 4 and 36 keys a night, the fifth night's are promised 9% too much.
-    The worst found at a capacity of 12 was 4%.
-  - Below a rate of 1, once every lowered period has expired but a later one that was spared hasn't.
-    With a window of 2, a capacity of 1, a rate of 0.2 and nights of 60, 3 and 0 keys, the second
-    night's are promised 3.5 times their chance.
+- If a key is seen, forgotten and seen again, all in one period, should that last sighting count?
+  The ticket on forgetting has a key that turns up again counted afresh, but this is a repeat, which
+  by rule 1 and SPEC.md never changes the summary. Rule 1 is kept, so the key can only come back in
+  a later period. Otherwise a job that's retried would bring back a fault that had been mended.
 
 ## Rules that must always hold
-1. Repeating a key within one period never changes the summary.
+1. Repeating a key within one period never changes the summary, even if it was forgotten in between.
 2. A key's guaranteed count is never above the number of periods of the window in which it appeared.
-3. A key that was sampled within the window is followed, and none of its later periods is missed.
+3. A key that was sampled within the window, and hasn't been forgotten since, is followed, and none
+   of its later periods is missed.
 4. A key that turns up in more periods ranks above one that was only briefly busy, as far as they
    were counted.
 5. The tracker never holds more samples than its capacity.
 6. If memory forces the sampling rate down, the report says so. At any capacity, the stated chance of
-   detection is no higher than the share really found, on average over many streams.
+   detection is no higher than the share really found, on average over many streams. There are two
+   exceptions, which the owner has accepted as limits of tiny capacities. README.md gives figures.
+   - At a rate of 1, a key that appears only in the newest period, or late in its period.
+   - Below a rate of 1, once every lowered period has expired but a later one that was spared hasn't.
 7. A refused sighting leaves the tracker exactly as it was.
 8. However busy other periods are, a period keeps its share of samples, or all of them if it has
    fewer. Keys with the same hash may stand or fall together. Samples that were dropped before its
@@ -30,6 +28,12 @@
 10. A restored tracker keeps all of these rules, whatever settings it was given.
 11. Damaged bytes are refused, and never half read. No bytes cause a panic, or take time or memory
     out of proportion to their length and the settings.
+12. Nothing that was seen of a key before it was forgotten counts for it again, even after saving
+    and restoring with any settings.
+13. Forgetting a key leaves every other key's finding, the rates and the window as they were. If
+    the key wasn't being followed, it changes nothing.
+14. A tracker that forgets nothing has the answers, the speed and the proofs that it would have if
+    there were no forgetting.
 
 ## Other rules
 - A sighting from an earlier period is refused, since counts alone can't tell it from a repeat.
@@ -45,13 +49,18 @@
   by the longest absence that it has come back from. If that rate is 1, it uses the next one below 1,
   and with none before the key was followed, it's 0. Periods with a rate of 1 add nothing to it.
 - `sample_count` includes expired samples, which are dropped only when their room is needed.
+- A forgotten key's samples are held, thinned and saved like any others, and count toward the
+  capacity and their periods' shares. So forgetting changes no later rate either.
 - Beside its samples, a tracker keeps up to 32 bytes for each period of the window, to remember the
   rates. With a share of 0, a stream that skips periods needs about 16 for each gap.
 - With a share of 0, only a period with no samples at all keeps the requested rate.
 - Keys that tie on both count and absence come in the order in which the tracker took them in. A key
-  keeps its place until all its samples are dropped, even if they expired before it came back.
+  keeps its place until all its samples are dropped, even if they expired or it was forgotten before
+  it came back.
 - The same sightings, hash and settings always give the same report. There's no hidden seed.
-- The same calls always give the same saved bytes. Every later version has to read format 1.
+- The same calls always give the same saved bytes. Every later version has to read formats 1 and 2.
+- A save is only in format 2 if it holds a key that has been forgotten, so that an older version
+  refuses just the saves that it would misread.
 - Expired samples are saved too, and count when a restored tracker asks whether its samples fit.
 - A thinned period that holds exactly its share loses no sample when room is made, but its rate may
   be moved down to just above the last one. The chance would otherwise be overstated.

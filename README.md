@@ -152,7 +152,7 @@ same hash stand or fall together.
 | `findings`, `periods` | The keys, and the window, which is none until the first period. |
 | `is_rate_lowered` | Whether memory forced the rate down anywhere in the window. |
 | `stretches` | The rate at which each run of periods was sampled, oldest first. Rates may fall as well as rise. Each has a `margin`, the part of its rate that the chance of detection doesn't count on. |
-| `chance_of_detection(n)` | The chance that a key which appeared in n periods is being followed, if those had the lowest rates. Such a key may still rank below `top`. It supposes that the hashes look random. On average over many streams it's no higher than the share that's found, and at a small capacity it runs low, as below. NOTES.md has two exceptions, which were found at tiny capacities. |
+| `chance_of_detection(n)` | The chance that a key which appeared in n periods is being followed, if those had the lowest rates. Such a key may still rank below `top`. It supposes that the hashes look random. On average over many streams it's no higher than the share that's found, and at a small capacity it runs low, as below. There are two exceptions at tiny capacities, which are also below. |
 
 For a key in every period of an evenly busy stream, the stated chance was lower than the share found
 by up to this much of that share:
@@ -167,6 +167,15 @@ lowered or the tracker is three quarters full, the margin is 0.5 / √capacity, 
 default. Once one was lowered, a period that still has the requested rate first counts for only
 share / (share + 1) of it, or for the window's lowest rate if that's more. Otherwise the margin is
 0, unless the settings were changed, as below.
+
+**At a tiny capacity, the chance can be overstated in two cases,** whether or not the tracker was
+restored. Both were found in a sweep of capacities up to 24, and shrink as the capacity grows.
+- At a `rate` of 1, for a key that appears only in the newest period, or late in its period. With a
+  window of 6, a capacity of 4 and 36 keys a night, the fifth night's are promised 9% too much.
+  The worst found at a capacity of 12 was 4%.
+- Below a `rate` of 1, once every lowered period has expired but a later one that was spared hasn't.
+  With a window of 2, a capacity of 1, a rate of 0.2 and nights of 60, 3 and 0 keys, the second
+  night's are promised 3.5 times their chance.
 
 A sighting takes constant time on average, and a report looks at every followed key and stretch. With
 Int keys and the default capacity, bench/main.stet measured under 100 ns a sighting and about 5 ms a
