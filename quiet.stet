@@ -2,7 +2,8 @@
 // apart from keys that were briefly very busy.
 //
 // A tracker samples key and period pairs by their hash. Once a key has been sampled, it's followed:
-// every period in which it appears is counted, until its samples have left the window.
+// every period in which it appears is counted, until its samples have left the window or the caller
+// has it forgotten.
 
 pub module
 
@@ -95,7 +96,11 @@ pub type Tracker<K: Key + Copy + Owned> {
   trails: Map<K, Trail>,
   carried: List<Carried> = [],  // The margins that earlier settings called for.
 
-  // This includes expired samples, which are only dropped when their room is needed.
+  // A key's last sighting before it was forgotten. Its samples up to there only take up room. This
+  // isn't in the trails, since larger ones would slow down a tracker that forgets nothing.
+  forgotten_until: Map<K, Int> = Map(),
+
+  // This includes expired and forgotten samples, which are only dropped when their room is needed.
   pub readonly sample_count: Int,
 
   // Every key and period pair that was ever observed, once each. Only the proofs have this.
@@ -341,6 +346,7 @@ fn Tracker.make_room(edit self, window: Periods) {
     ..old self,
     sampler: @sampler,
     trails: @trails,
+    forgotten_until: @forgotten_until,
     sample_count: @sample_count,
   })
 
@@ -380,6 +386,19 @@ fn Tracker.make_room(edit self, window: Periods) {
   }
 
   @sample_count = thinning.thin_trails(edit @trails, sieve)
+  @forgotten_until.retain((key, _) => @trails.has(key))
+}
+
+// Takes the key out of the report, and returns whether it was being followed. If it turns up again,
+// it's counted afresh, but a repeat within the current period is still just a repeat.
+pub fn Tracker.forget(edit self, key: K) -> ignorable Bool {
+  window = @periods else return false
+  trail = @trails.get(key) else return false
+  if not trail.is_followed(window, @forgotten_until.get(key)) { return false }
+
+  // The samples stay, since the rates and their margins go by how many there are.
+  @forgotten_until[key] = trail.last_seen
+  true
 }
 
 // Reports the `top` keys with the highest guaranteed counts. In a tie, the steadier key is first.
@@ -547,7 +566,7 @@ fn Tracker.findings(self, window: Periods, blinds: [Blind]) -> List<Finding<K>> 
   findings
 }
 
-// Returns none if all the key's samples have expired.
+// Returns none if all the key's samples have expired or been forgotten.
 fn Tracker.finding(self, key: K, trail: Trail, window: Periods, blinds: [Blind]) -> Finding<K>? {
   proved require @periods == window and @trails.get(key) == trail
 
@@ -566,7 +585,7 @@ fn Tracker.finding(self, key: K, trail: Trail, window: Periods, blinds: [Blind])
     }
   }
 
-  evidence = try trail.evidence(window)
+  evidence = try trail.evidence(window, @forgotten_until.get(key))
   prove if @has_history {
     evidence.longest_absence
       == history.longest_absence(@seen, key, evidence.followed_since, window.last)

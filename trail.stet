@@ -19,6 +19,11 @@ pub data Sample {
 
 pub fn Sample.survives(self, sieve: Sieve) -> Bool { sieve.keeps(@period, @priority) }
 
+// Whether it has neither expired nor been forgotten.
+pub fn Sample.counts(self, window: Periods, forgotten_until: Int?) -> Bool {
+  @period >= window.first and not (forgotten_until is some(until) and @period <= until)
+}
+
 fn Sample.pick(self) -> Pick { Pick { period: @period, priority: @priority } }
 
 pub type Trail {
@@ -37,7 +42,7 @@ pub type Trail {
     every j in 0..i { @samples[j].period < @samples[i].period }
   }
 
-// What's known of a key from its first sample in the window onward.
+// What's known of a key from its first sample that counts.
 pub data Evidence {
   followed_since: Int,
   last_seen: Int,
@@ -174,8 +179,13 @@ pub fn Trail.thin(edit self, sieve: Sieve) {
   @samples = kept
 }
 
-// Returns none if every sample is from before the window.
-pub fn Trail.evidence(self, window: Periods) -> Evidence? {
+// If any sample counts then the newest does, so this takes constant time.
+pub fn Trail.is_followed(self, window: Periods, forgotten_until: Int?) -> Bool {
+  @samples[@samples.size - 1].counts(window, forgotten_until)
+}
+
+// Returns none if no sample counts.
+pub fn Trail.evidence(self, window: Periods, forgotten_until: Int?) -> Evidence? {
   proved require @last_seen <= window.last
 
   claim if result is some(evidence) {
@@ -184,7 +194,7 @@ pub fn Trail.evidence(self, window: Periods) -> Evidence? {
       and evidence.longest_absence == max(evidence.longest_gap, window.last - @last_seen - 1)
   }
 
-  live = @samples[(try @samples.find_where(sample => sample.period >= window.first))..]
+  live = @samples[(try @samples.find_where(sample => sample.counts(window, forgotten_until)))..]
   first = live[0]
 
   var longest_gap: u64 = 0
