@@ -20,7 +20,7 @@ import ./margin { Carried, Load }
 import ./report
 import ./sampler { Sampler }
 import ./sampling { Priority, priority_count, priority_of }
-import ./saves { Save, SavedTrail }
+import ./saves { Contents, Save, SavedTrail }
 import ./shares
 import ./sieve { Area, Pick, Sieve, below, ties }
 import ./thinning

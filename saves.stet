@@ -1,8 +1,8 @@
 // Turns what a tracker holds into bytes, and back.
 //
-// A save is a mark, a byte for the format's number, a `Save` in Stet's binary format, and a CRC-64
-// of all that. Users keep these, so a change to `Save` or to a type in it needs a new number, and
-// the old one still has to be read.
+// A save is a mark, a byte for the format's number, a body in Stet's binary format, and a CRC-64 of
+// all that. The body is a `Save` in format 1, and `Contents` in format 2. Users keep these, so a
+// change to either or to a type in it needs a new number, and the old ones still have to be read.
 import bytes { Bytes }
 import crc
 import ./cuts { Cut }
@@ -14,9 +14,22 @@ import ./trail { Sample, Trail }
 
 // No text starts like this, so none is taken for a save in some other format.
 const mark: [u8] = [0xff, 'q', 'u', 'i', 'e', 't']
-const format: u8 = 1
 const header_size = mark.size + 1
 const checksum_size = 8
+
+pub data Contents is Bytes {
+  save: Save,
+
+  // One for each of the save's trails, or else empty if none of their keys has been forgotten.
+  forgotten_until: List<Int?> = [],
+}
+
+pub fn Contents.forgotten_at(self, at: Int) -> Int? { try @forgotten_until.get(at) }
+
+// Format 1 is used wherever it will do, so that older versions can read it.
+fn Contents.format(self) -> u8 {
+  if @forgotten_until.is_empty() { 1 } else { 2 }
+}
 
 pub data Save is Bytes {
   window: Int where it >= 1,
@@ -55,26 +68,31 @@ pub RestoreError is Shown {
   }
 }
 
-pub fn encode(save: Save) -> List<u8> {
-  claim spells(result, save)
+pub fn encode(contents: Contents) -> List<u8> {
+  claim spells(result, contents)
 
-  var out = concat([mark, [format], bytes.encode(save)])
+  format = contents.format()
+  body = if format == 1 { bytes.encode(contents.save) } else { bytes.encode(contents) }
+  var out = concat([mark, [format], body])
   out.put_le64(crc.crc64(0, out))
   out
 }
 
 // Anyone can work out a checksum, so the result may still be something that no tracker could hold.
-pub fn decode(saved: [u8]) -> Save fails RestoreError {
-  claim every save: Save {
-    if spells(saved, save) { succeeds and identical(result, save) }
+pub fn decode(saved: [u8]) -> Contents fails RestoreError {
+  claim every contents: Contents {
+    if spells(saved, contents) { succeeds and identical(result, contents) }
   }
 
   if saved.size < header_size or not saved.starts_with(mark) { fail :damaged }
-  if saved[mark.size] != format { fail :unknown_format(saved[mark.size]) }
+  format = saved[mark.size]
+  if format is not 1..=2 { fail :unknown_format(format) }
 
   end = saved.size - checksum_size
   if end < header_size or saved.le64(end) != crc.crc64(0, saved[..end]) { fail :damaged }
-  bytes.try_decode<Save>(saved[header_size..end]) else fail :damaged
+  body = saved[header_size..end]
+  if format == 2 { return bytes.try_decode<Contents>(body) else fail :damaged }
+  Contents { save: bytes.try_decode<Save>(body) else fail :damaged }
 }
 
 // Claims are written in terms of these definitions, which are never compiled.
@@ -83,11 +101,15 @@ pub spec fn SavedTrail.holds(self, trail: Trail) -> Bool {
   @samples == trail.samples and @last_seen == trail.last_seen and @counted == trail.counted
 }
 
-pub spec fn spells(saved: [u8], save: Save) -> Bool {
+pub spec fn spells(saved: [u8], contents: Contents) -> Bool {
   end = saved.size - checksum_size
   end >= header_size
     and saved[..mark.size] == mark
-    and saved[mark.size] == format
-    and bytes.spells(saved[header_size..end], save)
+    and saved[mark.size] == contents.format()
+    and if contents.format() == 1 {
+      bytes.spells(saved[header_size..end], contents.save)
+    } else {
+      bytes.spells(saved[header_size..end], contents)
+    }
     and little_endian(saved[end..]) == crc.crc64_of(0, saved[..end])
 }

@@ -16,28 +16,35 @@ fn one_key() -> Save {
   }
 }
 
-test "a save reads back as it was written" (save: Save) { expect decode(encode(save)) == save }
+fn either_format() -> List<u8> {
+  encode(each(Contents { save: one_key() }, Contents { save: one_key(), forgotten_until: [3] }))
+}
+
+test "a save reads back as it was written" (contents: Contents) {
+  for each in [contents, Contents { save: contents.save }] { expect decode(encode(each)) == each }
+}
 
 test "a save that's cut short or added to is damaged" {
-  saved = encode(one_key())
+  saved = either_format()
   for size in 0..saved.size { expect decode(saved[..size]) fails :damaged }
   for byte in 0..256 { expect decode(concat([saved, [u8(byte)]])) fails :damaged }
 }
 
-test "a changed byte is damage, unless it's the format's number" {
-  saved = encode(one_key())
+test "a changed byte is damage, unless it makes the format's number an unknown one" {
+  saved = either_format()
   for at in 0..saved.size {
     for flipped in 1..256 {
       var changed = copy saved
       changed[at] ^= u8(flipped)
-      expected: RestoreError = if at == mark.size { :unknown_format(changed[at]) } else { :damaged }
+      is_unknown = at == mark.size and changed[at] is not 1..=2
+      expected: RestoreError = if is_unknown { :unknown_format(changed[at]) } else { :damaged }
       expect (decode(changed) fails e) and e == expected
     }
   }
 }
 
 test "a later format is unknown, whatever follows its number" (rest: List<u8>) {
-  expect decode(concat([mark, [2], rest])) fails :unknown_format(2)
+  expect decode(concat([mark, [3], rest])) fails :unknown_format(3)
 }
 
 test "no text is a save" (text: Text) {
@@ -46,7 +53,7 @@ test "no text is a save" (text: Text) {
 }
 
 test "other bytes are damaged, even with the right mark and checksum" (other: List<u8>) {
-  var sealed = concat([mark, [1], other])
+  var sealed = concat([mark, [u8(each(1, 2))], other])
   sealed.put_le64(crc.crc64(0, sealed))
   expect decode(sealed) fails :damaged
 }

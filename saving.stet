@@ -11,11 +11,11 @@ pub fn Tracker.save_with(self, write_key: fn(K) -> List<u8>) -> List<u8> {
   saves.encode(@state(write_key))
 }
 
-fn Tracker.state(self, write_key: fn(K) -> List<u8>) -> Save {
+fn Tracker.state(self, write_key: fn(K) -> List<u8>) -> Contents {
   claim @is_saved_as(result)
-  claim every i in 0..@trails.size { result.trails[i].hash == @hash(@trails.key_at(i)) }
+  claim every i in 0..@trails.size { result.save.trails[i].hash == @hash(@trails.key_at(i)) }
 
-  Save {
+  save = Save {
     window: @settings.window,
     capacity: @settings.capacity,
     rate: @settings.rate,
@@ -32,6 +32,9 @@ fn Tracker.state(self, write_key: fn(K) -> List<u8>) -> Save {
       counted: trail.counted,
     }),
   }
+
+  if @forgotten_until.is_empty() { return Contents { save } }
+  Contents { save, forgotten_until: @trails.map((key, _) => @forgotten_until.get(key)) }
 }
 
 // Carries on from what `save` returned. Any setting but the rate may differ from the saved one.
@@ -55,8 +58,9 @@ pub fn Tracker.restore_with(
     identical(result.settings, settings) and result.sample_count <= settings.capacity
   }
 
-  save = saves.decode(saved)
-  var tracker = Tracker<K>.of(save, hash, read_key) else fail :damaged
+  contents = saves.decode(saved)
+  save = contents.save
+  var tracker = Tracker<K>.of(contents, hash, read_key) else fail :damaged
   if settings.rate != save.rate {
     fail :different_rate(Rates { saved: save.rate, requested: settings.rate })
   }
@@ -68,27 +72,34 @@ pub fn Tracker.restore_with(
 }
 
 // The tracker as it was saved. Returns none if the parts don't fit together.
-fn Tracker.of(save: Save, take hash: fn(K) -> u64, read_key: fn([u8]) -> K?) -> Tracker<K>? {
-  claim if result is some(tracker) { tracker.sample_count <= save.capacity }
+fn Tracker.of(
+  contents: Contents,
+  take hash: fn(K) -> u64,
+  read_key: fn([u8]) -> K?,
+) -> Tracker<K>? {
+  claim if result is some(tracker) { tracker.sample_count <= contents.save.capacity }
   claim if result is some(tracker) {
-    tracker.is_saved_as(save) and identical(tracker.hash, old hash)
+    tracker.is_saved_as(contents) and identical(tracker.hash, old hash)
   }
 
   claim every original: Tracker<K> {
-    if original.is_saved_as(save)
+    if original.is_saved_as(contents)
         and original.can_be_restored()
-        and every i in 0..save.trails.size {
-          read_key(save.trails[i].key) == original.trails.key_at(i)
+        and every i in 0..contents.save.trails.size {
+          read_key(contents.save.trails[i].key) == original.trails.key_at(i)
         } {
       result is some(tracker) and tracker.has_same_trails(original)
     }
   }
 
+  save = contents.save
+  marks = contents.forgotten_until
+  if not marks.is_empty() and marks.size != save.trails.size { return none }
   sampler = try Sampler.of(save.rate, save.own, try Cuts.of(save.cuts, save.sampled), save.periods)
   if sampler.longest_list() > save.window { return none }
   if save.periods is some(window) and window.count() > save.window { return none }
 
-  var trails = Map<K, Trail>(), sample_count = 0
+  var trails = Map<K, Trail>(), forgotten_until = Map<K, Int>(), sample_count = 0
   for at, saved in save.trails {
     invariant trails.size == at and sample_count == thinning.held_count(trails)
     invariant every i in 0..at { save.trails[i].holds(trails.value_at(i)) }
@@ -102,6 +113,10 @@ fn Tracker.of(save: Save, take hash: fn(K) -> u64, read_key: fn([u8]) -> K?) -> 
     if trails.has(key) or saved.last_seen > window.last { return none }
     trails[key] = try Trail.of(saved.samples, saved.last_seen, saved.counted)
     sample_count = sample_count.checked_add(saved.samples.size) else panic("they're all in memory")
+    if contents.forgotten_at(at) is some(until) {
+      if until > saved.last_seen { return none }
+      forgotten_until[key] = until
+    }
   }
 
   if sample_count > save.capacity { return none }
@@ -113,6 +128,7 @@ fn Tracker.of(save: Save, take hash: fn(K) -> u64, read_key: fn([u8]) -> K?) -> 
     periods: save.periods,
     trails,
     carried: save.carried,
+    forgotten_until,
     sample_count,
     has_history: proof_only(false),
     least_share: proof_only(settings.share()),
@@ -164,7 +180,8 @@ fn Tracker.resize(edit self, before: Periods, settings: Settings) {
 
 // The claims above are written in terms of these definitions, which are never compiled.
 
-spec fn Tracker.is_saved_as(self, save: Save) -> Bool {
+spec fn Tracker.is_saved_as(self, contents: Contents) -> Bool {
+  save = contents.save
   @settings.window == save.window
     and @settings.capacity == save.capacity
     and @settings.rate == save.rate
@@ -174,7 +191,11 @@ spec fn Tracker.is_saved_as(self, save: Save) -> Bool {
     and @sampler.cuts.sampled == save.sampled
     and identical(@carried, save.carried)
     and @trails.size == save.trails.size
-    and every i in 0..@trails.size { save.trails[i].holds(@trails.value_at(i)) }
+    and (contents.forgotten_until.is_empty() or contents.forgotten_until.size == @trails.size)
+    and every i in 0..@trails.size {
+      save.trails[i].holds(@trails.value_at(i))
+        and contents.forgotten_at(i) == @forgotten_until.get(@trails.key_at(i))
+    }
 }
 
 // All that a change of settings has to do, and to leave alone.

@@ -21,6 +21,16 @@ fn veteran() -> Tracker<Int> {
   tracker
 }
 
+// One of its keys is forgotten, and another has come back since it was.
+fn forgetful() -> Tracker<Int> {
+  var tracker = veteran()
+  findings = tracker.report(2).findings
+  for finding in findings { expect tracker.forget(finding.key) }
+  tracker.observe(findings[0].key, 6)
+  expect tracker.report(10).findings.any(finding => finding.followed_since == 6)
+  tracker
+}
+
 fn restored(saved: [u8], settings: Settings) -> Tracker<Int> {
   Tracker<Int>.restore(saved, hash_number, settings)
 }
@@ -33,6 +43,7 @@ fn carry_on(saved: [u8], settings: Settings) {
   for period in [now, now.saturating_add(1), Int.max_value()] {
     expect 0.0 <= tracker.report(10).chance_of_detection(3) <= 1.0
     for key in 0..30 { tracker.observe(key, period) }
+    for key in 0..30 by 3 { tracker.forget(key) }
     expect tracker.sample_count <= settings.capacity
   }
 }
@@ -40,7 +51,7 @@ fn carry_on(saved: [u8], settings: Settings) {
 test "a save with any one byte forged does no harm" {
   set_time_limit(120s)
   (window, capacity) = each((4, 8), (2, 2), (Int.max_value(), 5))
-  saved = veteran().save()
+  saved = each(veteran(), forgetful()).save()
   for at in 0..saved.size - 8 {
     for byte in [0, 1, 23, 31, 32, 63, 127, 255, saved[at] ^ 1, saved[at] ^ 0x20] {
       var forged = copy saved[..saved.size - 8]
@@ -53,7 +64,7 @@ test "a save with any one byte forged does no harm" {
 
 test "a save with an extreme number in it does no harm" {
   n = each(Int.min_value(), -1, 0, 5, 6, 1 << 62, Int.max_value())
-  var save = saves.decode(veteran().save())
+  var save = saves.decode(veteran().save()).save
   match each(0..11) {
     0 => save.window = max(n, 1)
     1 => save.capacity = max(n, 1)
@@ -69,11 +80,11 @@ test "a save with an extreme number in it does no harm" {
   }
 
   (window, capacity) = each((4, 8), (2, 2), (Int.max_value(), 5))
-  carry_on(saves.encode(save), Settings { window, capacity, rate: 0.5 })
+  carry_on(saves.encode(Contents { save }), Settings { window, capacity, rate: 0.5 })
 }
 
 test "a save whose parts don't fit together is damaged" {
-  var save = saves.decode(veteran().save())
+  var save = saves.decode(veteran().save()).save
   match each(0..14) {
     0 => save.periods = none
     1 => save.window = 3
@@ -91,7 +102,18 @@ test "a save whose parts don't fit together is damaged" {
     else => save.trails[0].samples.clear()
   }
 
-  expect restored(saves.encode(save), Settings { window: 4, rate: 0.5 }) fails :damaged
+  expect restored(saves.encode(Contents { save }), Settings { window: 4, rate: 0.5 }) fails :damaged
+}
+
+test "a save whose forgotten keys don't fit its trails is damaged" {
+  var contents = saves.decode(forgetful().save())
+  match each(0..3) {
+    0 => contents.forgotten_until.push(none)
+    1 => contents.forgotten_until.truncate(1)
+    else => contents.forgotten_until[0] = contents.save.trails[0].last_seen + 1
+  }
+
+  expect restored(saves.encode(contents), Settings { window: 4, rate: 0.5 }) fails :damaged
 }
 
 // Every later version has to read these bytes, so they must never be written afresh.
@@ -107,4 +129,18 @@ test "a save in format 1 is still read" {
   saved = codec.from_base64(format_1.replace("\n", "")) else panic("it's base64")
   tracker = restored(saved, Settings { window: 4, capacity: 8, rate: 0.5 })
   expect tracker.report(10) == veteran().report(10) and tracker.save() == veteran().save()
+}
+
+// The same goes for these.
+const format_2 = """
+  /3F1aWV0AoK3sp/IiaoKjg6vFuQy35O5lZGlJdbk7oLAkOuyAUCCwJD4uwMGBOIAAAAAAADgP6ICwJD4uwECBAahAsG6zd4e
+  L03/DLQVAgQIoQL6m9mvBIJCJrxK4p+zDRF6ruw/4kAsDHC9IMo/owXJXHmgmq8MuBS5AkEAogQ2Zxtr7XfN3gAAHg41Si0x
+  ZwMFAQAe1I+O4XN5CgYGAAFBAaEENmcba+13zd4AAB4t+DzlRXcGBQUBAUEEoQQ2Zxtr7XfN3gAAHjsdKswHvAIFBQRjBQXg
+  tvolSuTgvbA=
+  """
+
+test "a save in format 2 is still read" {
+  saved = codec.from_base64(format_2.replace("\n", "")) else panic("it's base64")
+  tracker = restored(saved, Settings { window: 4, capacity: 8, rate: 0.5 })
+  expect tracker.report(10) == forgetful().report(10) and tracker.save() == forgetful().save()
 }

@@ -1,4 +1,5 @@
 // Tells a tracker to forget a fault that has been mended.
+import codec
 import quiet { Finding, Late, Periods, Report, Settings, Tracker }
 import xxh
 
@@ -138,4 +139,52 @@ test "a key can be forgotten in the first and last periods of all" {
     expect tracker.report(10).findings == [exact("backup failed", 1, period, period, 0)]
     expect tracker.forget("backup failed") and tracker.report(10).findings.is_empty()
   }
+}
+
+fn restored(saved: [u8], settings: Settings) -> Tracker<Text> {
+  Tracker<Text>.restore(saved, hash_text, settings)
+}
+
+test "a restored tracker counts a forgotten key afresh" {
+  expect_a_fresh_count(restored(mended().save(), month))
+}
+
+test "a forgotten key stays forgotten, whatever the settings" {
+  (window, capacity) = each((7, 100_000), (60, 100_000), (30, 10))
+  var tracker = restored(mended().save(), Settings { window, capacity })
+  plain = restored(three_weeks().save(), Settings { window, capacity }).report(10)
+  expect plain.findings[0].key == "backup failed"
+  expect tracker.report(10) == Report { ..plain, findings: plain.findings[1..] }
+  expect not tracker.forget("backup failed")
+}
+
+// The last version that couldn't forget made this of `three_weeks`.
+const older_save = """
+  /3F1aWV0AYmqCo4OrxbkMt+TuZWRpSXW5O6CwJDrsgBAgsCQ+LsBFRge4gAAAAAAAPA/oQLAkPi7ARVgGqCGAWCiBclceaCa
+  rwy4FLkUTk1iYWNrdXAgZmFpbGVktAQ2Zxtr7XfN3gAAHtDxAWc6FQsBAQAe9lL1gUQQBgICAB5Q2S2gonIGAwMAHreeEEvH
+  VA4EBAAeWPc3B7YxFwUFAB6XKVvWu6QaBgYAHt/6Gl5zthgHBwAeQBXKuw2ADQgIAB65lGp0klILCQkAHnC37JCKXhMKCgAe
+  Vgk7M9I4CAsLAB5UcdgoykUHDAwAHnEOFr/8Wh8NDQAeVqvBQSbCFg4OAB4YjpXnmQALDw8AHuhveMQoRhAQEAAeuCyw2cw8
+  EhERAB7NQ2UDIFUJEhIAHiB9mHQpxhoTEwAe/oEOGZhxDhQUH61yZXb2p5jEA0pJZGlzayBmdWxsowQ2Zxtr7XfN3gAGHhw5
+  Q4vgyxgHAQYeDidTP5xWFg4CAB4FD0XkXGYTFRUf0SUqD+Tivril3TPcQ6hXWA==
+  """
+
+fn older_bytes() -> List<u8> {
+  codec.from_base64(older_save.replace("\n", "")) else panic("it's base64")
+}
+
+test "a key in an older version's save can be forgotten" {
+  var tracker = restored(older_bytes(), month)
+  expect counts(tracker.report(1)) == [("backup failed", 20)]
+  expect tracker.forget("backup failed") and tracker.report(10) == mended().report(10)
+}
+
+test "a tracker that forgets nothing saves the bytes that it used to" {
+  expect three_weeks().save() == older_bytes()
+}
+
+test "a save is in format 2 until its forgotten keys have been dropped" {
+  var tracker = mended()
+  tracker.advance(50)
+  expect tracker.save()[6] == 2
+  expect restored(tracker.save(), Settings { ..month, capacity: 10 }).save()[6] == 1
 }

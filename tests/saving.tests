@@ -77,12 +77,12 @@ test "a save that's cut short, added to or altered is refused" {
   for at in 0..saved.size {
     var changed = copy saved
     changed[at] +%= 1
-    if at == 6 {
-      expect Tracker<Text>.restore(changed, hash_text, month) fails :unknown_format(2)
-    } else {
-      expect Tracker<Text>.restore(changed, hash_text, month) fails :damaged
-    }
+    expect Tracker<Text>.restore(changed, hash_text, month) fails :damaged
   }
+
+  var later = copy saved
+  later[6] = 3
+  expect Tracker<Text>.restore(later, hash_text, month) fails :unknown_format(3)
 }
 
 fn other_hash(key: Str, odd_one: Text) -> u64 {
