@@ -16,6 +16,7 @@ type Step =
   | wait_then_see(Wait, Name)
   | wait(Wait)
   | go_back(Wait, Name)
+  | forget(Name)
   | stop
   | restart(Change)
 
@@ -32,6 +33,7 @@ type Model {
   start: Int,
   now: Int,
   seen: Set<(Int, Int)> = Set(),
+  forgotten: Set<(Int, Int)> = Set(),  // These were seen before their key was forgotten.
 
   // The pairs that are held as samples, and their keys in the order in which they were taken in.
   samples: List<(Int, Int)> = [],
@@ -71,6 +73,15 @@ fn Model.see(edit self, key: Int) {
   }
 
   @note_crowding()
+}
+
+fn Model.forget(edit self, key: Int) -> Bool {
+  if @finding(key) is none { return false }
+  for (name, period) in @seen {
+    if name == key { @forgotten.add((name, period)) }
+  }
+
+  true
 }
 
 fn Model.restart(edit self, settings: Settings) {
@@ -146,11 +157,11 @@ fn Model.make_room(edit self) {
   @keys = @keys.filter(key => @samples.any(((name, _)) => name == key))
 }
 
-// The periods of the window in which the key appeared.
+// The periods of the window in which the key appeared, since it was last forgotten.
 fn Model.appearances(self, key: Int) -> List<Int> {
   var periods = List<Int>()
   for period in @periods().first..=@now {
-    if @seen.has((key, period)) { periods.push(period) }
+    if @seen.has((key, period)) and not @forgotten.has((key, period)) { periods.push(period) }
   }
 
   periods
@@ -226,6 +237,12 @@ fn take_step(edit tracker: Tracker<Int>, edit model: Model, step: Step) {
       late = Late { period, current: model.now }
       expect (tracker.observe(key, period) fails Late(refusal)) and refusal == late
       expect (tracker.advance(period) fails refusal) and refusal == late
+    }
+    :forget(key) => {
+      saved = tracker.save()
+      was_followed = model.forget(key)
+      expect tracker.forget(key) == was_followed
+      expect was_followed or tracker.save() == saved
     }
     :stop => tracker = restored(tracker, model)
     :restart(Change { window, capacity, longest_step }) => {
@@ -356,7 +373,7 @@ type Era = from_zero | across_zero | from_smallest | up_to_largest
 fn first_period(era: Era, steps: [Step]) -> Int {
   length = steps.sum(step => match step {
     :wait(periods) | :wait_then_see(periods, _) => Int(periods)
-    :see(_) | :go_back(_, _) | :stop | :restart(_) => 0
+    :see(_) | :go_back(_, _) | :forget(_) | :stop | :restart(_) => 0
   })
 
   match era {
@@ -396,6 +413,7 @@ test "it agrees with the model" (setup: Setup, steps: List<Step>) {
   settings = Settings { window, capacity, rate: F64(rate) / 4.0, longest_step }
   compare(settings, seed, era, steps)
   compare(settings, seed, era, steps.filter(step => not (step is :stop | :restart(_))))
+  compare(settings, seed, era, steps.filter(step => not (step is :forget(_))))
 }
 
 // Generated lists are short, and seldom fill the tracker several times over.
@@ -427,5 +445,23 @@ test "it agrees with the model through long runs in which the settings keep chan
   }
 
   settings = Settings { window: 4, capacity: 6, rate: each(1.0, 0.5) }
+  compare(settings, seed, Era.all[Int(seed % 4)], steps)
+}
+
+// Forgotten samples are thinned, saved and dropped, before and after their keys come back.
+test "it agrees with the model through long runs in which keys keep being forgotten" {
+  seed = u64(each(0..8))
+  var rng = random.new(seed), steps = List<Step>()
+  for _ in 0..300 {
+    steps.push(match rng.below(30) {
+      0 => :stop
+      1 => :restart(Change { window: 1 + rng.below(12), capacity: 1 + rng.below(24) })
+      2..=5 => :forget(rng.below(6))
+      6..=11 => :wait_then_see(1 + rng.below(2), rng.below(6))
+      else => :see(rng.below(6))
+    })
+  }
+
+  settings = Settings { window: 8, capacity: 12, rate: each(1.0, 0.5) }
   compare(settings, seed, Era.all[Int(seed % 4)], steps)
 }
