@@ -18,6 +18,27 @@ pub spec fn appearances<K: Key + Copy>(seen: [Sighting<K>], key: K, since: Int) 
   seen.count(sighting => sighting.key == key and sighting.period >= since)
 }
 
+// The same, but leaving out the sightings that have been forgotten.
+pub spec fn remembered<K: Key + Copy>(
+  seen: [Sighting<K>],
+  forgotten: [Sighting<K>],
+  key: K,
+  since: Int,
+) -> Int {
+  seen.count(
+    sighting => sighting.key == key and sighting.period >= since and not forgotten.has(sighting)
+  )
+}
+
+// Each sighting in `part` was seen, and its key's earlier ones are in there too.
+pub spec fn is_earliest_part<K: Key + Copy>(part: [Sighting<K>], seen: [Sighting<K>]) -> Bool {
+  every sighting in part {
+    seen.has(sighting) and every other in seen {
+      if other.key == sighting.key and other.period <= sighting.period { part.has(other) }
+    }
+  }
+}
+
 // The most periods in a row without the key, from `since` up to but not including `until`.
 pub spec fn longest_absence<K: Key + Copy>(
   seen: [Sighting<K>],

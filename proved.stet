@@ -25,8 +25,14 @@ fn track<K: Key + Copy + Owned>(
   seen_in: Int,
   now: Int,
 ) -> Report<K> {
+  // Whatever `forget` answers, the key isn't in the report.
+  claim if (old tracker).is_faithful() and succeeds {
+    every finding in result.findings { finding.key != key }
+  }
+
   tracker.observe(key, seen_in)
   tracker.advance(now)
+  tracker.forget(key)
   tracker.report(10)
 }
 

@@ -109,7 +109,11 @@ pub type Tracker<K: Key + Copy + Owned> {
   // Every sample that was ever taken, even if it has been dropped. Only the proofs have this too.
   taken: ProofOnly<List<Pick>> = proof_only([]),
 
-  // Whether those two go back to the start. They aren't saved, so a restored tracker has lost them.
+  // Every sighting that came before its key was forgotten. Again, only the proofs have this.
+  forgotten: ProofOnly<List<Sighting<K>>> = proof_only([]),
+
+  // Whether those three go back to the start. They aren't saved, so a restored tracker has lost
+  // them.
   has_history: ProofOnly<Bool> = proof_only(true),
 
   // The share, or the smallest that it has been if the settings were changed.
@@ -124,6 +128,16 @@ pub type Tracker<K: Key + Copy + Owned> {
   claim if @has_history {
     every key, trail in @trails { knows_absences(trail, key, @seen) }
   }
+
+  // Only `forget` forgets, and it takes all of a key's sightings so far. Only held keys are marked.
+  claim history.is_earliest_part(@forgotten, @seen)
+  claim every key, until in @forgotten_until {
+    @trails.get(key) is some(trail) and until <= trail.last_seen
+  }
+  claim if @has_history {
+    every key, until in @forgotten_until { @forgotten.has(Sighting { key, period: until }) }
+  }
+  claim every pub method except [forget] { identical(@forgotten, old @forgotten) }
 
   // The window, the trails and the sampler are in step.
   claim if @periods is some(window) { window.count() <= @settings.window }
@@ -189,6 +203,7 @@ pub type Tracker<K: Key + Copy + Owned> {
 // The hash only has to tell keys apart. The tracker mixes it, and adds the period.
 pub fn Tracker.new(take hash: fn(K) -> u64, settings: Settings) -> Tracker<K> {
   claim result.seen.size == 0 and result.taken.size == 0 and result.is_faithful()
+  claim result.forgotten.size == 0
   claim result.periods is none and result.sample_count == 0 and identical(result.settings, settings)
   claim result.has_history and result.least_share == settings.share()
   claim identical(result.hash, old hash) and result.sampler.is_new()
@@ -342,6 +357,7 @@ fn Tracker.make_room(edit self, window: Periods) {
 
   claim if @has_history and (old self).lacks_no_sample(window) { @lacks_no_sample(window) }
   claim if @has_history and (old self).has_no_stray_sample(window) { @has_no_stray_sample(window) }
+  claim if (old self).is_faithful() { @lacks_no_mark(window) }
   claim identical(self, Tracker {
     ..old self,
     sampler: @sampler,
@@ -392,12 +408,44 @@ fn Tracker.make_room(edit self, window: Periods) {
 // Takes the key out of the report, and returns whether it was being followed. If it turns up again,
 // it's counted afresh, but a repeat within the current period is still just a repeat.
 pub fn Tracker.forget(edit self, key: K) -> ignorable Bool {
+  claim if (old self).is_faithful() {
+    result == any sighting in @seen { (old self).is_sampled(key, sighting.period) }
+  }
+
+  claim if result {
+    identical(@forgotten, old @forgotten + @seen.filter(sighting => sighting.key == key))
+  } else {
+    identical(self, old self)
+  }
+
+  // The window, the samples and the rates are left alone, and so are the other keys' findings.
+  claim identical(self, Tracker {
+    ..old self,
+    forgotten_until: @forgotten_until,
+    forgotten: @forgotten,
+  })
+
+  claim if @periods is some(window) { identical(@rates(window), (old self).rates(window)) }
+  claim if @periods is some(window) {
+    every name, trail in @trails {
+      every blinds: List<Blind> {
+        identical(
+          @finding(name, trail, window, blinds),
+          if name == key { none } else { (old self).finding(name, trail, window, blinds) },
+        )
+      }
+    }
+  }
+
   window = @periods else return false
   trail = @trails.get(key) else return false
   if not trail.is_followed(window, @forgotten_until.get(key)) { return false }
+  spec newest = trail.samples[trail.samples.size - 1]
+  prove if @is_faithful() { @is_sampled(key, newest.period) }
 
   // The samples stay, since the rates and their margins go by how many there are.
   @forgotten_until[key] = trail.last_seen
+  @forgotten = proof_only(@forgotten + @seen.filter(sighting => sighting.key == key))
   true
 }
 
@@ -433,6 +481,15 @@ pub fn Tracker.report(self, top: Size) -> Report<K> {
     every finding in result.findings { @is_first_sample(finding.key, finding.followed_since) }
   }
 
+  // So nothing that was seen of a key before it was forgotten counts for it.
+  claim if @is_faithful() {
+    every finding in result.findings {
+      every sighting in @forgotten {
+        if sighting.key == finding.key { sighting.period < finding.followed_since }
+      }
+    }
+  }
+
   // A key that was sampled is only left out if the report is full of keys that rank as high.
   claim if @is_faithful() and @periods is some(window) {
     every sighting in @seen {
@@ -452,10 +509,12 @@ pub fn Tracker.report(self, top: Size) -> Report<K> {
       and not result.is_rate_lowered
       and @periods is some(window) {
     result.findings.all(
-      finding => finding.guaranteed == appearances(@seen, finding.key, window.first)
+      finding => finding.guaranteed
+        == history.remembered(@seen, @forgotten, finding.key, window.first)
     )
       and (result.findings.size == top or every sighting in @seen {
         sighting.period < window.first
+          or @forgotten.has(sighting)
           or result.findings.any(finding => finding.key == sighting.key)
       })
   }
@@ -479,17 +538,19 @@ pub fn Tracker.report(self, top: Size) -> Report<K> {
   prove if @is_faithful() and @settings.rate == 1.0 and not is_rate_lowered {
     every finding in findings {
       appearances(@seen, finding.key, finding.followed_since)
-        == appearances(@seen, finding.key, periods.first)
+        == history.remembered(@seen, @forgotten, finding.key, periods.first)
     }
   } by {
     prove every sighting in @seen {
-      sighting.period < periods.first or @is_sampled(sighting.key, sighting.period)
+      sighting.period < periods.first
+        or @forgotten.has(sighting)
+        or @is_sampled(sighting.key, sighting.period)
     }
 
     prove every finding in findings {
       periods.first <= finding.followed_since and every sighting in @seen {
         if sighting.key == finding.key and sighting.period >= periods.first {
-          sighting.period >= finding.followed_since
+          (sighting.period >= finding.followed_since) == not @forgotten.has(sighting)
         }
       }
     }
@@ -655,11 +716,12 @@ spec fn Tracker.is_chosen(self, key: K, period: Int) -> Bool {
   priority_of(@hash(key), period) < @sampler.threshold_in(period)
 }
 
-// The key appeared in this period of the window, and the pair was chosen.
+// The key appeared in this period of the window, the pair was chosen, and it hasn't been forgotten.
 spec fn Tracker.is_sampled(self, key: K, period: Int) -> Bool {
   @periods is some(window)
     and period >= window.first
     and @seen.has(Sighting { key, period })
+    and not @forgotten.has(Sighting { key, period })
     and @is_chosen(key, period)
 }
 
@@ -673,7 +735,10 @@ spec fn Tracker.is_first_sample(self, key: K, period: Int) -> Bool {
 // but such a claim can't call the user's hash, which isn't known to return.
 pub spec fn Tracker.is_faithful(self) -> Bool {
   window = @periods else return @has_history
-  @has_history and @lacks_no_sample(window) and @has_no_stray_sample(window)
+  @has_history
+    and @lacks_no_sample(window)
+    and @has_no_stray_sample(window)
+    and @lacks_no_mark(window)
 }
 
 spec fn Tracker.lacks_no_sample(self, window: Periods) -> Bool {
@@ -681,6 +746,15 @@ spec fn Tracker.lacks_no_sample(self, window: Periods) -> Bool {
     if sighting.period >= window.first and @is_chosen(sighting.key, sighting.period) {
       @trails.get(sighting.key) is some(trail)
         and trail.holds(sighting.period, priority_of(@hash(sighting.key), sighting.period))
+    }
+  }
+}
+
+// The tracker knows of each forgotten sighting that it still holds as a sample.
+spec fn Tracker.lacks_no_mark(self, window: Periods) -> Bool {
+  every sighting in @forgotten {
+    if sighting.period >= window.first and @is_chosen(sighting.key, sighting.period) {
+      @forgotten_until.get(sighting.key) is some(until) and sighting.period <= until
     }
   }
 }

@@ -104,6 +104,14 @@ fn Tracker.of(
     invariant trails.size == at and sample_count == thinning.held_count(trails)
     invariant every i in 0..at { save.trails[i].holds(trails.value_at(i)) }
     invariant every i in 0..at { read_key(save.trails[i].key) == trails.key_at(i) }
+    invariant every i in 0..at {
+      contents.forgotten_at(i) == forgotten_until.get(trails.key_at(i))
+    }
+
+    invariant every key, until in forgotten_until {
+      trails.get(key) is some(trail) and until <= trail.last_seen
+    }
+
     invariant every _, trail in trails {
       save.periods is some(window) and trail.last_seen <= window.last
     }
@@ -204,6 +212,7 @@ spec fn Tracker.is_changed_from(self, before: Tracker<K>, settings: Settings) ->
     and @sample_count <= settings.capacity
     and identical(@hash, before.hash)
     and identical(@seen, before.seen)
+    and identical(@forgotten, before.forgotten)
     and @has_history == before.has_history
     and @least_share == min(before.least_share, settings.share())
     and (@is_faithful() or not before.is_faithful())
@@ -211,7 +220,9 @@ spec fn Tracker.is_changed_from(self, before: Tracker<K>, settings: Settings) ->
       @has_moved_on(saved, saved.last)
         and @periods is some(window)
         and if before.sample_count <= settings.capacity {
-          identical(@trails, before.trails) and @sampler.has_same_rates(before.sampler, window)
+          identical(@trails, before.trails)
+            and identical(@forgotten_until, before.forgotten_until)
+            and @sampler.has_same_rates(before.sampler, window)
         } else {
           @spared_shares(before, window)
             and (@sampler.has_same_rates(before.sampler, window)
@@ -232,11 +243,12 @@ pub spec fn Tracker.can_be_restored(self) -> Bool {
     and every _, each in @trails { each.counted <= trail.highest_saved_count }
 }
 
-// The same keys and trails, in the same order. Only the map's hash table may differ.
+// The same keys, trails and marks, in the same order. Only the maps' own layout may differ.
 spec fn Tracker.has_same_trails(self, other: Tracker<K>) -> Bool {
   @trails.size == other.trails.size and every i in 0..@trails.size {
     identical(@trails.key_at(i), other.trails.key_at(i))
       and @trails.value_at(i) == other.trails.value_at(i)
+      and @forgotten_until.get(@trails.key_at(i)) == other.forgotten_until.get(@trails.key_at(i))
   }
 }
 
@@ -245,7 +257,9 @@ pub spec fn Tracker.is_copy_of(self, other: Tracker<K>) -> Bool {
   @has_same_trails(other) and identical(self, Tracker {
     ..other,
     trails: @trails,
+    forgotten_until: @forgotten_until,
     seen: @seen,
+    forgotten: @forgotten,
     taken: @taken,
     has_history: @has_history,
     least_share: @least_share,

@@ -188,6 +188,7 @@ pub fn Trail.is_followed(self, window: Periods, forgotten_until: Int?) -> Bool {
 pub fn Trail.evidence(self, window: Periods, forgotten_until: Int?) -> Evidence? {
   proved require @last_seen <= window.last
 
+  claim (result is not none) == @is_followed(window, forgotten_until)
   claim if result is some(evidence) {
     window.first <= evidence.followed_since <= @last_seen
       and evidence.longest_gap == longest_from(@samples, evidence.followed_since)
