@@ -102,6 +102,8 @@ pub spec fn SavedTrail.holds(self, trail: Trail) -> Bool {
 }
 
 pub spec fn spells(saved: [u8], contents: Contents) -> Bool {
+  opaque  // Callers needn't look inside, and the round trip's proof is far slower if they do.
+
   end = saved.size - checksum_size
   end >= header_size
     and saved[..mark.size] == mark
