@@ -58,6 +58,38 @@ fn main() {
 
 That prints `Skipped night 30000, as it's only 30`, and counts the other two nights.
 
+### Forgetting a fault that has been mended
+A mended fault would stay near the top until its nights expired. `forget` takes it out at once, and
+if the mend fails, it's counted afresh.
+
+```stet
+import local/quiet { Settings, Tracker }
+import xxh
+
+fn hash_error(error: Str) -> u64 { xxh.xxh64(error) }
+
+fn main() {
+  var tracker = Tracker<Text>.new(hash_error, Settings { window: 30 })
+  for night in 1..=20 { tracker.observe("backup failed", night) }
+  if not tracker.forget("backup failed") { Console.print("That fault wasn't being followed") }
+
+  for night in [24, 27] { tracker.observe("backup failed", night) }
+  for finding in tracker.report(10).findings {
+    Console.print("{finding.key}: {finding.guaranteed} nights since {finding.followed_since}")
+  }
+}
+```
+
+That prints `backup failed: 2 nights since 24`.
+- **A repeat is still a repeat.** A key that was already seen in the current period can't come back
+  until the next one, so replaying that period's log doesn't undo the forgetting.
+- **It frees no memory, and erases nothing.** The key and its samples stay in the tracker and in its
+  saves until they'd have been dropped anyway, along with a second copy of the key in memory. They
+  count toward `sample_count`, the capacity and their periods' shares.
+- **A key that comes back is estimated like any new key.** So below a rate of 1, `estimated_missed`
+  may guess at periods from before it was forgotten. For its `chance_of_detection`, count only the
+  periods since.
+
 ### A nightly job
 `save` gives a tracker's state as bytes, and `restore` carries on from them. This job is given
 a file to keep them in and the night's number, and reads one error from each line of its input.
@@ -111,7 +143,7 @@ safe to retry after a crash. Take the night from a clock that you trust, as in
 ## How it works
 Each key and period pair is sampled or not by its hash, so being busy within a period is no help.
 From a key's first sample in the window, every period in which it appears is counted. When that
-sample leaves the window, the count starts from the next one, and a key with none left is forgotten.
+sample leaves the window, the count starts from the next one, and a key with none left is dropped.
 
 If the samples outgrow the capacity, the tracker drops the expired ones, and then lowers rates
 until three quarters of the capacity is in use. That can shorten a key's count or lose the key. Each
@@ -130,6 +162,7 @@ same hash stand or fall together.
 | `Tracker<K>.new(hash, settings)` | `hash` is a named function from a key to a u64. It needn't be well mixed, but different keys should seldom share a hash. If an attacker chooses the keys, use a secret one, such as SipHash. |
 | `observe(key, period)` | Records a sighting. A period is any Int, such as a day's number. It fails with `Late` if the period is before the current one, and with `TooFarAhead` if it's more than `longest_step` after it. Either gives `period` and `current`, and changes nothing. |
 | `advance(period)` | Moves to a period without a sighting, so that evidence expires. It fails with `Late` in the same way, but never for going too far. |
+| `forget(key)` | Takes the key out of the report, and returns whether it was being followed, so that a long enough report would have listed it. If it wasn't, nothing changes. It never fails, and leaves the window, the rates and the other findings as they were. |
 | `report(top)` | Reports up to `top` keys, by guaranteed count and then by shortest longest absence. |
 
 | Setting | Meaning |
@@ -142,7 +175,7 @@ same hash stand or fall together.
 | In a finding | Meaning |
 |-|-|
 | `key`, `guaranteed` | The key appeared in at least this many of the window's periods. |
-| `followed_since`, `last_seen` | Its first sampled period in the window, from which the count is exact, and its latest period. |
+| `followed_since`, `last_seen` | Its first sampled period in the window since it was last forgotten, from which the count is exact, and its latest period. |
 | `estimated_missed` | About how many periods it appeared in before it was followed. That's what it would have had at its own pace, up to the (1 - rate) / rate that sampling misses on average. It's 0 for a key that was counted once. It leans low for a key that was there all along, but at a low rate it can be far too high for a new key, which looks the same. |
 | `estimated_total()` | `guaranteed` plus `estimated_missed`. |
 | `longest_absence` | The most finished periods in a row without it since it was followed, including those since it was last seen. |
@@ -180,6 +213,7 @@ restored. Both were found in a sweep of capacities up to 24, and shrink as the c
 A sighting takes constant time on average, and a report looks at every followed key and stretch. With
 Int keys and the default capacity, bench/main.stet measured under 100 ns a sighting and about 5 ms a
 report. A sighting took 200 to 300 ns with a share of 1, and a report of a million stretches 100 ms.
+Forgetting takes constant time on average too, and 100,000 Int keys took about 5 ms.
 
 ## Saving and restoring
 | Call | What it does |
@@ -193,7 +227,7 @@ report. A sighting took 200 to 300 ns with a share of 1, and a report of a milli
 It takes about 30 bytes for each sample, or up to 70 with very large period numbers, plus the keys.
 With 100,000 Int keys in one period that's 3 MB, and saving and restoring each took under 30 ms.
 
-The settings may differ from the saved ones:
+The settings may differ from the saved ones, and a forgotten key stays forgotten with any of them:
 
 | Change | What happens |
 |-|-|
@@ -210,7 +244,7 @@ lowered get a margin of at least 0.5 / √capacity, even at a `rate` of 1.
 
 | `RestoreError` | Meaning |
 |-|-|
-| `:unknown_format(number)` | The save is marked with a format that this version doesn't know. This one writes format 1. |
+| `:unknown_format(number)` | The save is marked with a format that this version doesn't know. This one reads formats 1 and 2. It writes 2 only if the tracker holds a key that has been forgotten, and a version without `forget` refuses that. |
 | `:damaged` | The bytes are empty, cut short, added to, altered or not a save, or their keys can't be read. |
 | `:different_rate(rates)` | `rates.saved` isn't `rates.requested`. |
 | `:different_hash` | The hash function gives another answer for some saved key. If yours has a secret, keep that from one run to the next. |
@@ -226,19 +260,31 @@ limits:
 These hold after any series of calls, and compare the tracker with a record of every sighting, and
 of every sample that it took. The last list says how much of that holds once it's restored.
 
+Once `forget` has answered yes, that key's sightings so far are *forgotten*. Nothing else makes one
+so, and a tracker that forgets nothing has none.
+
 **Counts**
-- Repeating a key within one period leaves the whole tracker as it was, whatever came in between.
+- Repeating a key within one period leaves the whole tracker as it was, whatever came in between,
+  even `forget`.
 - A reported key's guaranteed count is never above the number of the window's periods in which it
   appeared, and is exactly the number since `followed_since`.
 - Its `longest_absence` and `last_seen` are the true ones, and `followed_since` is its first period
-  in the window that was sampled at the reported rates.
+  in the window that was sampled at the reported rates and isn't forgotten.
 
 **Which keys are reported**
-- Every key that was sampled in the window is listed, unless the report already has `top` keys that
-  all rank at least as high. No other key is listed, and none is listed twice.
+- Every key with a sampled sighting in the window that isn't forgotten is listed, unless the report
+  already has `top` keys that all rank at least as high. No other key is listed, and none twice.
 - Findings are in order of guaranteed count, and then of shortest longest absence.
 - With a rate of 1, unless the report says that the rate was lowered, each count is the true one for
-  the whole window, and only `top` can keep a key out.
+  the whole window, and only `top` can keep a key out. Both leave out forgotten sightings.
+
+**Forgetting**
+- `forget` answers yes exactly when a long enough report would list the key. If it answers no, the
+  tracker is left as it was. Either way, a report that's made right after doesn't list the key.
+- Every forgotten sighting of a reported key is before its `followed_since`, so none is in its
+  guaranteed count or its longest absence.
+- The call leaves the window, the samples, the rates, the margins and each other key's finding as
+  they were.
 
 **Rates**
 - The stretches cover the window with no gap or overlap.
@@ -257,15 +303,16 @@ of every sample that it took. The last list says how much of that holds once it'
   one, and a sighting as too far ahead exactly when it's more than `longest_step` after it. Nothing
   else is refused, and a refusal changes nothing.
 - After each call, the tracker holds no more samples than its capacity, and each of the three lists
-  in which it remembers rates has no more entries than `window`.
+  in which it remembers rates has no more entries than `window`. It only remembers that a key was
+  forgotten while it holds a sample of that key.
 - No stream makes the tracker panic, short of overflowing a 64-bit count of sightings or samples.
 
 **A restored tracker**
 - Saving and restoring with the same hash and settings succeeds, and gives the same tracker, field
   by field and with its keys in the same order, unless a key has been counted over 2^62 times. No
   answer depends on anything else, so all of the above carries on.
-- Other settings are then applied by a step that keeps the counts, the keys that are listed and the
-  rates true to the record, so what's proved of those carries on too.
+- Other settings are then applied by a step that keeps the counts, the keys that are listed, what's
+  forgotten and the rates true to the record, so what's proved of those carries on too.
 - That step moves the window as described, and leaves the tracker within its capacity. If the
   samples fit, it changes none of them, and no rate. Otherwise it lowers rates only as a full
   tracker does.
@@ -294,18 +341,20 @@ of every sample that it took. The last list says how much of that holds once it'
   those same keys, and on faults that keep a schedule of up to a week while the rate falls and recovers.
 - That the busier periods get a common rate, and that it's just above the last sample kept, is
   compared with the model.
-- The order of keys that tie on both count and absence is compared with the model too.
+- The order of keys that tie on both count and absence is compared with the model too, as is the
+  estimate of a key that came back after it was forgotten.
+- That forgetting a key changes no later rate or other key's later finding, and how long it takes.
 - After a change of settings, the margins are compared with the model, and the chance is measured on
   drawn streams and changes.
 - That damaged bytes, another rate and another hash are refused, and in that order. Every cut and
-  every one-byte change of a save is tried. So are forged saves, and one in format 1 that must
-  always be read.
+  every one-byte change of a save is tried. So are forged saves, and one in each format that must
+  always be read. A tracker that forgets nothing is compared with an older version's bytes.
 - That the same calls give the same bytes, and the size and speed of the largest saves.
   test/nightly.sh builds and runs the nightly job above.
 
 The model also checks each finding, each rate and `sample_count`. It's given repeats, negative
-periods, sightings that are late or too far ahead, and restarts with the same or other settings, and
-runs at both ends of the Ints.
+periods, sightings that are late or too far ahead, keys to forget, and restarts with the same or
+other settings, and runs at both ends of the Ints.
 
 ## What's checked at run time
 The ranges of the settings and of a call's arguments, unless the caller's compiler proves them.

@@ -243,7 +243,7 @@ pub spec fn Tracker.can_be_restored(self) -> Bool {
     and every _, each in @trails { each.counted <= trail.highest_saved_count }
 }
 
-// The same keys, trails and marks, in the same order. Only the maps' own layout may differ.
+// The same keys and trails, in the same order, and forgotten up to the same periods.
 spec fn Tracker.has_same_trails(self, other: Tracker<K>) -> Bool {
   @trails.size == other.trails.size and every i in 0..@trails.size {
     identical(@trails.key_at(i), other.trails.key_at(i))
