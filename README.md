@@ -257,11 +257,11 @@ limits:
 - **Any hash function is accepted if no key was saved,** as is one that only differs for other keys.
 
 ## What's proved
-These hold after any series of calls, and compare the tracker with a record of every sighting, and
-of every sample that it took. The last list says how much of that holds once it's restored.
+These hold after any series of calls. The proofs compare the tracker with a full record of what it
+was given and what it sampled. The last list says how much still holds after a restore.
 
-Once `forget` has answered yes, that key's sightings so far are *forgotten*. Nothing else makes one
-so, and a tracker that forgets nothing has none.
+A sighting is *forgotten* only if `forget` has since answered yes for its key. Samples *tie* if no
+rate can tell them apart, as when two keys in one period have the same hash.
 
 **Counts**
 - Repeating a key within one period leaves the whole tracker as it was, whatever came in between,
@@ -292,46 +292,45 @@ so, and a tracker that forgets nothing has none.
   sightings whose hashes come under that rate.
 - `is_rate_lowered` is true exactly when some period of the window was sampled at less than the
   requested rate. The rate that stands for the requested one is within 1e-15 of it.
-- A rate is only lowered when the tracker is full, and its live samples take over three quarters of
-  the capacity. No more of them go than it takes to fit in that, apart from any that tie.
+- A rate is only lowered when the tracker is full, and the window's samples take over three quarters
+  of the capacity. It then still holds three quarters, less at most one sample or one group that ties.
 - However busy the others are, a period keeps the requested rate unless it has had more samples than
-  its share. If it has, its rate still lets its share of them through, unless the next ones tie and
-  would take it past that.
+  its share. If it has, it still keeps its share, unless that would split a tie.
 
 **The window and memory**
 - The window moves as described. A period is refused as late exactly when it's before the current
   one, and a sighting as too far ahead exactly when it's more than `longest_step` after it. Nothing
   else is refused, and a refusal changes nothing.
-- After each call, the tracker holds no more samples than its capacity, and each of the three lists
-  in which it remembers rates has no more entries than `window`. It only remembers that a key was
-  forgotten while it holds a sample of that key.
-- No stream makes the tracker panic, short of overflowing a 64-bit count of sightings or samples.
+- After each call, the tracker holds no more samples than its capacity. It only remembers that a key
+  was forgotten while it holds a sample of that key.
+- It remembers past rates in at most 3 × `window` entries. The capacity doesn't limit those, so a very
+  long window can take far more memory than the samples do.
+- No stream makes this package's own code panic, short of overflowing a 64-bit count.
 
 **A restored tracker**
-- Saving and restoring with the same hash and settings succeeds, and gives the same tracker, field
-  by field and with its keys in the same order, unless a key has been counted over 2^62 times. No
-  answer depends on anything else, so all of the above carries on.
-- Other settings are then applied by a step that keeps the counts, the keys that are listed, what's
-  forgotten and the rates true to the record, so what's proved of those carries on too.
-- That step moves the window as described, and leaves the tracker within its capacity. If the
-  samples fit, it changes none of them, and no rate. Otherwise it lowers rates only as a full
-  tracker does.
-- Whenever room is made, a period that holds less than its current share keeps its rate, and any
-  other's rate still lets that share through, apart from ties. The rule about the samples that a
-  period has ever had is proved for the smallest share that the tracker has had.
-- Whatever the bytes, restoring doesn't panic, and what's proved of the window and memory holds of a
-  tracker that it returns.
+- `save` and then `restore`, with the same hash and settings, succeeds and gives the same tracker,
+  unless a key has been counted over 2^62 times. So all of the above carries on.
+- Changing a tracker's settings keeps the rules above on counts, on which keys are reported and on
+  forgetting, and the reported rates are still the ones that were used. The window moves as described.
+- If the samples fit in the new capacity, that change drops none and alters no rate. Otherwise it
+  lowers rates only as a full tracker does.
+- After a change, the rule on shares holds for the smallest share that the tracker has had. And making
+  room never takes a period below its current share, unless that share would split a tie.
+- Whatever the bytes, a tracker that `restore` returns keeps the rules on the window and memory.
 
 ### Where the proofs stop
-- A save doesn't hold the record of sightings. So the round trip and the change of settings are
-  proved one at a time, and the prover doesn't itself join them. The round trip is proved for `save`
-  and `restore`, and is only tested with a caller's own `write_key` and `read_key`.
-- They're checked for keys of Int and Text, with this project's hash functions, and suppose that the
-  hash function returns and that Stet's standard library keeps its claims.
-- They take "sampled" to mean that a 53-bit number made from the hash and the period is under a
-  whole-number threshold. That this number looks random, and that a threshold turns into its rate
-  with no rounding, are only tested.
-- They count samples and rates, and not bytes. Memory and speed were measured by hand.
+- **Restoring with other settings is only proved in halves:** reading the save back, and changing a
+  tracker's settings. That `restore` does one and then the other, and so keeps your counts and what
+  you had it forget, is only tested. So is the round trip with your own `write_key` and `read_key`.
+- **Panics are only ruled out in this package's own code,** where `restore` also assumes that a save's
+  samples can be counted in 64 bits. The proofs don't cover running out of memory, your functions or
+  Stet's libraries. A library decodes the save, so it's only tested that bad bytes can't make it panic.
+- The proofs are checked for keys of Int and Text, with this project's hash functions. They suppose
+  that the hash function returns, and that Stet's libraries keep their claims.
+- They take "sampled" to mean that a number made from the hash and the period is under a threshold.
+  That this number looks random, and that the reported rate is exactly that threshold's, are only tested.
+- They count samples and rates, and not bytes or the margins kept from earlier settings. Memory and
+  speed were measured by hand.
 
 ## What's only tested
 - `chance_of_detection` is compared with a plain product of the rates, and measured on thousands of
