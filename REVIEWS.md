@@ -60,3 +60,81 @@ These are documented or deliberate, but could hurt a user.
 - Two slips, in a scratch copy. A `forget` that says yes twice fails at quiet.stet:444, so that step
   is checked, despite the last closing note's message. A `restore` that returns an empty tracker
   whenever the window differs still meets its own claims and the round trip's for Ints.
+
+## 2027-01-09, of 8243457
+A second review, mostly from a separate program that imports the package. I found no wrong count,
+lost data or panic, but such a program can't be released. Unless a case says otherwise, its keys
+are Ints and each is its own hash.
+
+### Bugs
+**1. A program that uses a tracker can't be released, not even the README's examples.**
+- Input: `stet new app tool`, beside the package. Put the README's first example in src/main.stet,
+  and delete src/main.tests, src/rules.stet and test/run.sh. Run `stet add ../quiet local/quiet`,
+  which passes, and then `stet release`.
+- Right answer: it writes out/main. SPEC.md asks for a package that other programs import, and
+  README.md says to add it this way.
+- What it did: it exited with 1 and built nothing. It gave this error at report.stet:62:32 and at
+  thinning.stet:39:5 of deps/local.quiet:
+
+      error: unproved: This arithmetic may overflow, and `must only panic explicitly` covers it.
+      This is in package `local/quiet`. Its author needs to fix it.
+
+  All four examples fail, the one with no report at just the second line. So do programs of three
+  calls with Int, Text or tuple keys. One that only makes a `Settings` is released.
+- I found no way around it for a user. `stet prove deps` first, `--no-tests`, the same `must` line in
+  the program and a `trusted` entry each left it failing.
+- Nothing here notices it. `stet release` passes for the package and its demo, and test/nightly.sh
+  builds inside the package. In the importing program, `stet build` and `stet prove --thorough` pass.
+
+**2. The chance of detection is overstated in a third case, which rule 6 doesn't except.**
+- Input: a window of 365, a capacity of 1,000 and a rate of 0.2. Periods 1 and 2 have 18,000 and 6,000
+  one-off keys. Six watched keys come only in period 3, and one other key in each of 4 to 365. Periods
+  366 and 367 have 1,500 and 3,000 one-off keys. With b = i × 10^8 for stream i, the watched keys start
+  at b, the other is b + 500, and the one-off keys count up from b + 1000. Compare the mean of
+  `chance_of_detection(1)` with the share of the watched keys in `report(10_000)`.
+- Right answer: no higher than the share found. The rate is below 1, so the first exception doesn't
+  apply. The second needs every lowered period to have expired, but each report here says that the
+  rate was lowered.
+- What it did: over 30,000 streams it stated 0.141 and found 0.128, which is 10% too high, by 18
+  standard errors. So a cure for the last review's first bug should be tried on this too.
+- A smaller case: a window of 4, a capacity of 6, and periods of 300 one-off keys, the six, none, none
+  and 60. Over 100,000 streams it's 29% too high, even with the 1% of reports that have no lowered
+  rate counted as stating 0.
+
+**3. Restoring with a smaller capacity doesn't give the memory back.** This one is minor.
+- Input: save 2,000,000 keys from period 1, with that capacity and a window of 30. In a new process,
+  restore with a capacity of 1,000, and give it 3,000,000 more sightings, ten to a period.
+- Right answer: the tracker takes about 300 KB, as README.md allows 300 bytes for each sample.
+- What it did: with 750 samples, the process still had 178 MB resident. That fell to 37 MB once
+  the tracker was replaced by a restored copy of itself, so the tracker held about 140 MB.
+
+**4. The chance can run six times as far under as the README's table says.** This one is minor too.
+- Input: a capacity of 1,000, and the same 3,000 keys in every period for two windows. Compare the mean
+  of `chance_of_detection(window)` with the share found, over 100 streams with keys of their own.
+- Right answer: low by up to about 2%, the table's figure for an evenly busy stream below a rate of 1.
+- What it did: with a window of 1,000 and a rate of 0.001, it stated 0.218 and found 0.248, which is
+  12% low. With a window of 365 and a rate of 1/730, it's 11% low. Each is over 20 standard errors
+  from 0. The table held with a window of 30, and at a rate of 0.1.
+
+### For the owner to decide
+These are documented or deliberate, but could hurt a user.
+- **A corrupt date within `longest_step` still costs up to that many nights.** With a step of 7, a
+  fault comes every night, and after night 30 some other key is dated 37. Nights 31 to 36 are refused
+  as late, and the fault is then guaranteed 24, with a longest absence of 6 that never happened.
+- **Below a rate of 1, one missed night can take a whole flood out of an estimate.** With a window of
+  30, 1,000 faults come on all 30 nights, and a million one-off keys on each of the first 15. At a
+  rate of 1, every fault is estimated at 29 or more. At 0.9, 90 of them are under 17, and at 0.5, 475.
+- **The nightly job takes each line as it stands.** A blank line in each night's log comes first, as
+  ": at least 3 of the nights". If lines start with their dates, a nightly fault is guaranteed 1.
+
+### What I tried
+- All four README examples in an importing program, where they run as shown. The nightly job ran
+  under `may edit $1`, with absolute, spaced and non-UTF-8 paths, CR LF, a closed input, a full
+  output, and 20 runs with a kill set at 14 to 90 ms. Its save always opened, and no file was left over.
+- Forgetting, saving and restoring keys that are records, variants, optionals, u64s and i128s, and
+  forgetting by a borrowed text or slice.
+- Rates from the smallest float to the last below 1, with 1 and the largest Int as window and capacity.
+- The stated chance on 34,000 drawn cases of 1,000 streams each, with uneven periods, capacities of
+  6 to 100, and a change of settings in half. Three were overstated, all below a rate of 1 and at a
+  capacity of 12 or less.
+- Memory with two million keys, which peaked at about 330 bytes a sample while saving.
