@@ -1,19 +1,9 @@
 #!/bin/sh
-# Builds the README's nightly job, and runs it for a few nights.
+# Releases the README's nightly job as a user would, and runs it for a few nights.
 set -eu
-mkdir -p tmp
-work=$(mktemp -d "$(pwd)/tmp/nightly.XXXXXX")
-trap 'rm -rf "$work"' EXIT
+. test/helpers/program.sh
 
-# Inside the package, it's imported without a scope.
-sed -n '/^```stet file=nightly.stet$/,/^```$/p' README.md |
-  sed '1d; $d; s|local/quiet|quiet|' > "$work/main.stet"
-stet build "$work/main.stet" --dev -o "$work/nightly"
-cd "$work"
-
-expect() {
-  [ "$1" = "$2" ] || { printf 'expected: %s\nbut got: %s\n' "$2" "$1"; exit 1; }
-}
+example 4 | release nightly 'may edit $1'
 
 refusal() {
   cp errors.quiet before
