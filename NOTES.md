@@ -34,6 +34,7 @@
     the key wasn't being followed, it changes nothing.
 14. A tracker that forgets nothing has the answers, the speed and the proofs that it would have if
     there were no forgetting.
+15. A program that imports the package can be released, with no extra step.
 
 ## Other rules
 - A sighting from an earlier period is refused, since counts alone can't tell it from a repeat.

@@ -349,7 +349,8 @@ rate can tell them apart, as when two keys in one period have the same hash.
   every one-byte change of a save is tried. So are forged saves, and one in each format that must
   always be read. A tracker that forgets nothing is compared with an older version's bytes.
 - That the same calls give the same bytes, and the size and speed of the largest saves.
-  test/nightly.sh builds and runs the nightly job above.
+- That a program which imports the package can be released. Scripts release and run each example
+  above, and a program that makes every call with pairs as keys.
 
 The model also checks each finding, each rate and `sample_count`. It's given repeats, negative
 periods, sightings that are late or too far ahead, keys to forget, and restarts with the same or

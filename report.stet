@@ -41,8 +41,6 @@ pub fn Finding.estimated_total(self) -> F64 { F64(@guaranteed) + @estimated_miss
 
 // Keeps the `top` findings with the highest guaranteed counts. In a tie, the steadier is first.
 pub fn best<K: Key>(take findings: List<Finding<K>>, top: Size) -> List<Finding<K>> {
-  proved require findings.all(finding => finding.guaranteed >= 0)
-
   claim result.size == min((old findings).size, top)
   claim every finding in result { (old findings).any(each => identical(each, finding)) }
   claim if (old findings).all_distinct(finding => finding.key) {
@@ -59,7 +57,8 @@ pub fn best<K: Key>(take findings: List<Finding<K>>, top: Size) -> List<Finding<
         and result.all(finding => finding.ranks_as_high(other.guaranteed, other.longest_absence)))
   }
 
-  findings.sort_by(finding => (-finding.guaranteed, finding.longest_absence))
+  // `~` reverses the order as `-` would, but can't overflow.
+  findings.sort_by(finding => (~finding.guaranteed, finding.longest_absence))
   findings.truncate(top)
   findings
 }

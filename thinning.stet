@@ -36,10 +36,18 @@ pub fn thin_trails<K: Key + Copy>(edit trails: Map<K, Trail>, sieve: Sieve) -> I
 
     edit trail = trails.value_at(at)
     trail.thin(sieve)
-    sample_count += trail.samples.size
+    sample_count = plus_samples(sample_count, trail)
   }
 
   sample_count
+}
+
+// This is apart from its generic caller because it takes claims to show that the sum fits. A user's
+// release checks the guards of generic code again, and doesn't use our claims for that.
+fn plus_samples(count: Int, trail: Trail) -> Int {
+  proved require count + trail.samples.size <= Int.max_value()
+
+  count + trail.samples.size
 }
 
 // The periods and priorities of the samples that haven't expired.
