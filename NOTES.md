@@ -14,11 +14,13 @@
 4. A key that turns up in more periods ranks above one that was only briefly busy, as far as they
    were counted.
 5. The tracker never holds more samples than its capacity.
-6. If memory forces the sampling rate down, the report says so. At any capacity, the stated chance of
-   detection is no higher than the share really found, on average over many streams. There are two
-   exceptions, which the owner has accepted as limits of tiny capacities. README.md gives figures.
-   - At a rate of 1, a key that appears only in the newest period, or late in its period.
-   - Below a rate of 1, once every lowered period has expired but a later one that was spared hasn't.
+6. If memory forces the sampling rate down, the report says so. The stated chance of detection is no
+   higher than the share really found, on average over many streams, whatever the window and with or
+   without restoring. Too low is better than too high. The owner has accepted two exceptions, and
+   README.md gives figures.
+   - At a rate of 1 and a tiny capacity, a key that appears only in the newest period, or late in its
+     period.
+   - Below a rate of 1, any capacity under 100.
 7. A refused sighting leaves the tracker exactly as it was.
 8. However busy other periods are, a period keeps its share of samples, or all of them if it has
    fewer. Keys with the same hash may stand or fall together. Samples that were dropped before its
@@ -59,12 +61,14 @@
   keeps its place until all its samples are dropped, even if they expired or it was forgotten before
   it came back.
 - The same sightings, hash and settings always give the same report. There's no hidden seed.
-- The same calls always give the same saved bytes. Every later version has to read formats 1 and 2.
+- In any one version, the same calls always give the same saved bytes. Every later version has to
+  read formats 1 and 2.
 - A save is only in format 2 if it holds a key that has been forgotten, so that an older version
   refuses just the saves that it would misread.
 - Expired samples are saved too, and count when a restored tracker asks whether its samples fit.
 - A thinned period that holds exactly its share loses no sample when room is made, but its rate may
   be moved down to just above the last one. The chance would otherwise be overstated.
-- A stretch that began before a change of window or capacity keeps the margin from then throughout.
-  Each period in which they changed can take 24 more bytes.
+- A stretch that began before room was made, or the window or capacity changed, keeps the margin from
+  then throughout. Each period in which that happened can take 24 more bytes.
+- Below a rate of 1, a lowered period never counts for more than it would if it had been spared.
 - A save whose keys can't be read as the caller's type is damaged.

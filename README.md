@@ -185,7 +185,7 @@ same hash stand or fall together.
 | `findings`, `periods` | The keys, and the window, which is none until the first period. |
 | `is_rate_lowered` | Whether memory forced the rate down anywhere in the window. |
 | `stretches` | The rate at which each run of periods was sampled, oldest first. Rates may fall as well as rise. Each has a `margin`, the part of its rate that the chance of detection doesn't count on. |
-| `chance_of_detection(n)` | The chance that a key which appeared in n periods is being followed, if those had the lowest rates. Such a key may still rank below `top`. It supposes that the hashes look random. On average over many streams it's no higher than the share that's found, and at a small capacity it runs low, as below. There are two exceptions at tiny capacities, which are also below. |
+| `chance_of_detection(n)` | The chance that a key which appeared in n periods is being followed, if those had the lowest rates. Such a key may still rank below `top`. It supposes that the hashes look random. On average over many streams it's no higher than the share that's found, and with a small capacity or share it runs low, as below. The limits of that promise are also below. |
 
 For a key in every period of an evenly busy stream, the stated chance was lower than the share found
 by up to this much of that share:
@@ -195,20 +195,29 @@ by up to this much of that share:
 | `rate` is 1 | 50% | 20% | 8% | 5% | 1% | 0.2% |
 | `rate` is below 1 | 75% | 45% | 30% | 20% | 7% | 2% |
 
-Below a `rate` of 1, a period can owe its rate to the keys that it missed. So once a rate was
-lowered or the tracker is three quarters full, the margin is 0.5 / √capacity, which is 0.16% by
-default. Once one was lowered, a period that still has the requested rate first counts for only
-share / (share + 1) of it, or for the window's lowest rate if that's more. Otherwise the margin is
-0, unless the settings were changed, as below.
+Below a `rate` of 1, a period can owe its rate to the keys that it missed, so the chance only counts
+on part of it. Nothing is taken off until the tracker has been three quarters full.
+- From then, the margin is 0.5 / √capacity, which is 0.16% by default. A period keeps that even if
+  room is made and the tracker is emptier.
+- Once a rate was lowered, 0.5 / √share comes off as well, which is 1.2% by default with a window of
+  30, and a half with a share of 1. For a lowered period, that's no more than about 8 / √capacity.
+  With a share of 0, every period counts for the lowest rate instead.
+- That lasts until the periods that were in the window with the lowered one have expired, which is
+  a window longer than the report says that the rate was lowered. With a share of 0, if rates are
+  lowered again meanwhile, it can last for one more.
 
-**At a tiny capacity, the chance can be overstated in two cases,** whether or not the tracker was
-restored. Both were found in a sweep of capacities up to 24, and shrink as the capacity grows.
-- At a `rate` of 1, for a key that appears only in the newest period, or late in its period. With a
-  window of 6, a capacity of 4 and 36 keys a night, the fifth night's are promised 9% too much.
-  The worst found at a capacity of 12 was 4%.
-- Below a `rate` of 1, once every lowered period has expired but a later one that was spared hasn't.
-  With a window of 2, a capacity of 1, a rate of 0.2 and nights of 60, 3 and 0 keys, the second
-  night's are promised 3.5 times their chance.
+**The chance can be overstated in these cases,** whether or not the tracker was restored.
+- **At a `rate` of 1 and a tiny capacity,** for a key that appears only in the newest period, or late
+  in its period. With a window of 6, a capacity of 4 and 36 keys a night, the fifth night's are
+  promised 9% too much. The worst found at a capacity of 12 was 4%, and none was at 100 or 1,000.
+- **Below a `rate` of 1, at a capacity under 100,** where there's no promise. But the worst found was
+  no excess at all, beyond the noise of measuring, in 55,000 kinds of stream with capacities from 1
+  to 99. Those had floods, late keys and changes of settings, and the nearest were then run at least
+  30,000 times each.
+
+A save from a version with smaller margins gets the ones above as far as it shows what they should
+be. It doesn't show that an emptier tracker was once full, or with a share of 0, an expired rate that
+a later lowering replaced. So its own periods may still be promised too much, until they expire.
 
 A sighting takes constant time on average, and a report looks at every followed key and stretch. With
 Int keys and the default capacity, bench/main.stet measured under 100 ns a sighting and about 5 ms a
@@ -329,13 +338,14 @@ rate can tell them apart, as when two keys in one period have the same hash.
   that the hash function returns, and that Stet's libraries keep their claims.
 - They take "sampled" to mean that a number made from the hash and the period is under a threshold.
   That this number looks random, and that the reported rate is exactly that threshold's, are only tested.
-- They count samples and rates, and not bytes or the margins kept from earlier settings. Memory and
+- They count samples and rates, and not bytes or the margins that are kept. Memory and
   speed were measured by hand.
 
 ## What's only tested
 - `chance_of_detection` is compared with a plain product of the rates, and measured on thousands of
-  keys, and over thousands of small trackers with drawn settings. The rates that it starts from are
-  proved, but not the margins, the arithmetic or that it isn't overstated.
+  keys, and over thousands of trackers with drawn settings, expired floods and changes of settings.
+  The rates that it starts from are proved, but not the margins, the arithmetic or that it isn't
+  overstated.
 - The estimates are compared with a model that keeps every sighting. Their accuracy is measured on
   those same keys, and on faults that keep a schedule of up to a week while the rate falls and recovers.
 - That the busier periods get a common rate, and that it's just above the last sample kept, is
@@ -343,8 +353,7 @@ rate can tell them apart, as when two keys in one period have the same hash.
 - The order of keys that tie on both count and absence is compared with the model too, as is the
   estimate of a key that came back after it was forgotten.
 - That forgetting a key changes no later rate or other key's later finding, and how long it takes.
-- After a change of settings, the margins are compared with the model, and the chance is measured on
-  drawn streams and changes.
+- The margins are compared with the model, with and without a change of settings.
 - That damaged bytes, another rate and another hash are refused, and in that order. Every cut and
   every one-byte change of a save is tried. So are forged saves, and one in each format that must
   always be read. A tracker that forgets nothing is compared with an older version's bytes.

@@ -122,6 +122,11 @@ pub fn Cuts.current_threshold(self, now: Int) -> Threshold {
   if @steps.last() is some(cut) and cut.period == now { cut.threshold } else { priority_count }
 }
 
+// The lowest threshold of the cuts that it still knows of, from this period onward.
+pub fn Cuts.lowest_from(self, period: Int) -> Threshold {
+  @steps.get(@steps.partition_point(cut => cut.period < period))?.threshold else priority_count
+}
+
 // Returns the period's threshold, and the last period of a run from there that all have the same.
 pub fn Cuts.threshold_from(self, period: Int) -> (Threshold, Int) {
   claim result.1 >= period and every each in period..=result.1 { @threshold_in(each) == result.0 }

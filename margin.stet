@@ -3,6 +3,8 @@
 // At a requested rate of 1, there's no need for any: the tracker has seen every pair, and lowers a
 // rate to what its samples bear out. Below 1, a period may owe its rate to the keys that it missed,
 // since one more sample would have had it thinned. Those keys had less of a chance than it says.
+// How much less depends on the rates of the periods that it was competing with, and that stays so
+// after they've expired.
 import ./report { Periods, Stretch }
 import ./sampling { Threshold, priority_count, rate_of }
 import ./sampler { Span }
@@ -19,14 +21,21 @@ pub fn Margins.at_least(self, other: Margins) -> Margins {
   Margins { spared: max(@spared, other.spared), lowered: max(@lowered, other.lowered) }
 }
 
-// The settings changed in this period. That doesn't undo how it and the earlier ones were sampled,
-// so they keep these margins. In a list of them, the periods rise and the margins never do.
+// Being lowered never makes a period count for more than if it had been spared.
+fn Margins.of(self, threshold: Threshold, requested: Threshold) -> F64 {
+  if threshold == requested { return @spared }
+  most = F64(requested) * (1.0 - @spared)
+  if F64(threshold) > most { max(@lowered, 1.0 - most / F64(threshold)) } else { @lowered }
+}
+
+// Room was made in this period, or the settings changed. That doesn't undo how it and the earlier
+// ones were sampled, so they keep these margins. In a list, the periods rise and the margins fall.
 pub data Carried { until: Int, margins: Margins }
 
 pub fn with_margins(
   spans: [Span],
   requested: Threshold,
-  load: Load,
+  current: Margins,
   carried: [Carried],
 ) -> List<Stretch> {
   claim result.size == spans.size
@@ -34,37 +43,46 @@ pub fn with_margins(
     result[i].periods == spans[i].periods and result[i].rate == rate_of(spans[i].threshold)
   }
 
-  current = margins_for(spans, requested, load)
   spans.map(span => {
     oldest = carried.get(carried.partition_point(each => each.until < span.periods.first))
     margins = if oldest is some(each) { current.at_least(each.margins) } else { current }
     Stretch {
       periods: span.periods,
       rate: rate_of(span.threshold),
-      margin: if span.threshold == requested { margins.spared } else { margins.lowered },
+      margin: margins.of(span.threshold, requested),
     }
   })
 }
 
-pub fn margins_for(spans: [Span], requested: Threshold, load: Load) -> Margins {
-  lowest = spans.map(span => span.threshold).min() else requested
+// `lowest` is the lowest threshold of any period that has been in the window with these ones.
+pub fn margins_for(lowest: Threshold, requested: Threshold, load: Load) -> Margins {
   is_lowered = lowest < requested
   if requested == priority_count or not (is_lowered or load.is_crowded) { return Margins {} }
 
   part = sure_part(load.capacity)
-  if not is_lowered { return Margins { spared: 1.0 - part } }
+  if not is_lowered { return Margins { spared: 1.0 - part, lowered: 1.0 - part } }
 
-  // One more could have taken a period past its share, but not to below the lowest rate.
-  of_share = max(F64(load.share) / (F64(load.share) + 1.0), F64(lowest) / F64(requested))
-  Margins { spared: 1.0 - part * of_share, lowered: 1.0 - part }
+  // With no share, one more could have taken a period down to the lowest rate.
+  if load.share == 0 {
+    return Margins { spared: 1.0 - part * (F64(lowest) / F64(requested)), lowered: 1.0 - part }
+  }
+
+  // Otherwise it could have been thinned to its share. A lowered period only risks that when one
+  // more would have filled the tracker. That's rare if it's large, and costs under 8 / √capacity.
+  Margins {
+    spared: 1.0 - part * sure_part(load.share),
+    lowered: 1.0 - part * sure_part(max(load.share, load.capacity / 256)),
+  }
 }
 
-// One more sample could have filled the tracker. That costs a half with a capacity of 1, and falls
+// One more sample could have gone past this limit. That costs a half with a limit of 1, and falls
 // with the square root, since that's how widely the number of samples varies.
-fn sure_part(capacity: Int) -> F64 {
-  proved require capacity >= 1
+fn sure_part(limit: Int) -> F64 {
+  proved require limit >= 1
 
-  1.0 - 0.5 / F64(capacity).sqrt()
+  claim 0.0 <= result <= 1.0
+
+  1.0 - 0.5 / F64(limit).sqrt()
 }
 
 // To tighter settings, a rate that was lowered already is like a requested one below 1: it wasn't
@@ -80,5 +98,8 @@ pub fn carry(edit carried: List<Carried>, window: Periods, margins: Margins) {
   carried.retain(each => each.until >= window.first)
   if margins == Margins {} { return }
   for edit each in carried { each.margins = each.margins.at_least(margins) }
+
+  // The new entry stands for any that now has the same margins.
+  carried.retain(each => each.margins != margins)
   if carried.last()?.until != window.last { carried.push(Carried { until: window.last, margins }) }
 }

@@ -16,7 +16,7 @@ import bytes { Bytes }
 import ./cuts { Cuts }
 import ./estimate { Blind }
 import ./history { Sighting, appearances, is_exact, knows_absences, with_sighting }
-import ./margin { Carried, Load }
+import ./margin { Carried, Load, Margins }
 import ./report
 import ./sampler { Sampler }
 import ./sampling { Priority, priority_count, priority_of }
@@ -65,10 +65,12 @@ fn Settings.target(self) -> Int { @capacity - @capacity / 4 }
 fn Settings.window_until(self, period: Int, start: Int) -> Periods {
   proved require start <= period
 
-  // A window that would reach back past the smallest Int covers every period so far.
-  earliest = period.saturating_sub(@window - 1)
-  Periods { first: max(start, earliest), last: period }
+  Periods { first: max(start, @earliest_with(period)), last: period }
 }
+
+// The earliest period that can have been in a window with this one. A window that would reach back
+// past the smallest Int covers every period so far.
+fn Settings.earliest_with(self, period: Int) -> Int { period.saturating_sub(@window - 1) }
 
 // Periods can't go backward, since a late sighting can't be told from a repeat.
 pub data Late { period: Int, current: Int }
@@ -94,7 +96,7 @@ pub type Tracker<K: Key + Copy + Owned> {
   sampler: Sampler,
   periods: Periods?,
   trails: Map<K, Trail>,
-  carried: List<Carried> = [],  // The margins that earlier settings called for.
+  carried: List<Carried> = [],  // The margins that were called for earlier.
 
   // A key's last sighting before it was forgotten. Its samples up to there only take up room. This
   // isn't in the trails, since larger ones would slow down a tracker that forgets nothing.
@@ -362,6 +364,7 @@ fn Tracker.make_room(edit self, window: Periods) {
     ..old self,
     sampler: @sampler,
     trails: @trails,
+    carried: @carried,
     forgotten_until: @forgotten_until,
     sample_count: @sample_count,
   })
@@ -372,6 +375,7 @@ fn Tracker.make_room(edit self, window: Periods) {
 
   target = @settings.target()
   live = thinning.live_picks(@trails, window.first)
+  margin.carry(edit @carried, window, @lapsing_margins(window, live.size > target))
   var sieve = Sieve { window_start: window.first, common: priority_count }
   if live.size > target {
     sieve = shares.sieve_to_fit(live, window, @settings.share(), target, @sampler)
@@ -568,9 +572,24 @@ fn Tracker.rates(self, window: Periods) -> (List<Stretch>, Bool) {
 
   spans = @sampler.spans(window)
   (
-    margin.with_margins(spans, @sampler.requested, @load(), @carried),
+    margin.with_margins(spans, @sampler.requested, @margins(window), @carried),
     spans.any(span => span.threshold < @sampler.requested),
   )
+}
+
+// The margins that the window calls for now.
+fn Tracker.margins(self, window: Periods) -> Margins {
+  lowest = @sampler.lowest_from(@settings.earliest_with(window.first))
+  margin.margins_for(lowest, @sampler.requested, @load())
+}
+
+// The margins that would be lost by making room. The tracker may no longer be crowded, and if it
+// lowers a rate, it forgets its expired cuts. With a share, any lowered rate serves as well as
+// those.
+fn Tracker.lapsing_margins(self, window: Periods, will_lower: Bool) -> Margins {
+  since = @settings.earliest_with(window.first)
+  lowest = if will_lower { @sampler.cuts.lowest_from(since) } else { priority_count }
+  margin.margins_for(lowest, @sampler.requested, @load())
 }
 
 fn Tracker.load(self) -> Load {

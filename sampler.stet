@@ -65,6 +65,12 @@ pub fn Sampler.was_thinned(self, period: Int) -> Bool {
     or (not @cuts.steps.is_empty() and @cuts.threshold_from(period).0 < @requested)
 }
 
+// The lowest threshold that it still knows of, from this period onward. It knows of expired periods
+// until it's next lowered or narrowed.
+pub fn Sampler.lowest_from(self, period: Int) -> Threshold {
+  min(@own.from(period).thresholds.min() else priority_count, @cuts.lowest_from(period))
+}
+
 // Notes that the window's last period has a sample.
 pub fn Sampler.note_sample(edit self, window: Periods) {
   proved require @is_up_to(window)

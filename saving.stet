@@ -167,10 +167,9 @@ fn Tracker.resize(edit self, before: Periods, settings: Settings) {
 
   claim @is_changed_from(old self, settings)
 
-  spans = @sampler.spans(before)
-  var margins = margin.margins_for(spans, @sampler.requested, @load())
+  var margins = @margins(before)
   is_tighter = settings.window < @settings.window or settings.capacity < @settings.capacity
-  if is_tighter and spans.any(span => span.threshold < @sampler.requested) {
+  if is_tighter and @sampler.lowest_from(before.first) < @sampler.requested {
     margins = margins.at_least(margin.for_tightening(settings.capacity))
   }
 
@@ -179,11 +178,8 @@ fn Tracker.resize(edit self, before: Periods, settings: Settings) {
   @least_share = proof_only(min(@least_share, settings.share()))
   @periods = window
   @sampler.narrow(window)
+  margin.carry(edit @carried, window, margins)
   if @sample_count > settings.capacity { @make_room(window) }
-
-  // These would otherwise lapse with the lowered periods, which may expire before the spared ones.
-  fresh = margin.margins_for(@sampler.spans(window), @sampler.requested, @load())
-  margin.carry(edit @carried, window, margins.at_least(fresh))
 }
 
 // The claims above are written in terms of these definitions, which are never compiled.

@@ -116,6 +116,13 @@ test "a save whose forgotten keys don't fit its trails is damaged" {
   expect restored(saves.encode(contents), Settings { window: 4, rate: 0.5 }) fails :damaged
 }
 
+// The version that wrote the saves below kept smaller margins.
+fn without_margins(saved: [u8]) -> List<u8> {
+  var contents = saves.decode(saved)
+  contents.save.carried.clear()
+  saves.encode(contents)
+}
+
 // Every later version has to read these bytes, so they must never be written afresh.
 const format_1 = """
   /3F1aWV0AYmqCo4OrxbkMt+TuZWRpSXW5O6CwJDrsgFAgsCQ+LsCBQTiAAAAAAAA4D+iAsCQ+LsBAgQFoQLBus3eHi9N/wy0
@@ -128,7 +135,8 @@ const format_1 = """
 test "a save in format 1 is still read" {
   saved = codec.from_base64(format_1.replace("\n", "")) else panic("it's base64")
   tracker = restored(saved, Settings { window: 4, capacity: 8, rate: 0.5 })
-  expect tracker.report(10) == veteran().report(10) and tracker.save() == veteran().save()
+  expect tracker.report(10) == veteran().report(10) and tracker.save() == saved
+  expect without_margins(saved) == without_margins(veteran().save())
 }
 
 // The same goes for these.
@@ -142,5 +150,16 @@ const format_2 = """
 test "a save in format 2 is still read" {
   saved = codec.from_base64(format_2.replace("\n", "")) else panic("it's base64")
   tracker = restored(saved, Settings { window: 4, capacity: 8, rate: 0.5 })
-  expect tracker.report(10) == forgetful().report(10) and tracker.save() == forgetful().save()
+  expect tracker.report(10) == forgetful().report(10) and tracker.save() == saved
+  expect without_margins(saved) == without_margins(forgetful().save())
+}
+
+test "an earlier version's save gets the margin for a flood that has expired" {
+  // The shares are 1 and 0.
+  settings = Settings { window: each(50, 100), capacity: 100, rate: 0.5 }
+  var tracker = Tracker<Int>.new(hash_number, settings)
+  for key in 0..2000 { tracker.observe(key, 1) }
+  tracker.advance(settings.window + 1)
+  report = restored(without_margins(tracker.save()), settings).report(0)
+  expect report == tracker.report(0) and report.chance_of_detection(1) < 0.25
 }

@@ -98,5 +98,7 @@ test "a margin is kept until its periods expire, however often the settings chan
     log_keys(edit tracker, night, 0, 100)
   }
 
-  expect tracker.report(0).stretches.all(stretch => stretch.margin < 0.001)
+  // What's left is from when the second night shared a window with the flood, with room to spare.
+  left = 1.0 - (1.0 - 0.5 / F64(2_000_000).sqrt()) * (1.0 - 0.5 / F64(333_333).sqrt())
+  expect tracker.report(0).stretches.all(stretch => stretch.margin.is_near(left, 1e-12))
 }

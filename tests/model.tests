@@ -27,6 +27,9 @@ fn hash_number(key: Int, seed: u64) -> u64 { u64.wrap(key) ^ seed }
 // How much of the requested rate the chance of detection may count on, and of a lowered one.
 data Parts { requested: F64 = 1.0, lowered: F64 = 1.0 }
 
+// A period was held to this rate, by settings with or without a share.
+data Low { period: Int, rate: F64, had_share: Bool }
+
 type Model {
   settings: Settings,
   seed: u64,
@@ -45,7 +48,10 @@ type Model {
   // The latest period in which the requested samples took over three quarters of the capacity.
   last_crowded: Int? = none,
 
-  // For each period that was in the window when the window or the capacity changed.
+  // Expired ones are forgotten at the next lowering of their kind, or when the settings change.
+  lows: List<Low> = [],
+
+  // For each period that was in the window when room was made, or the window or capacity changed.
   kept_parts: Map<Int, Parts> = Map(),
 }
 
@@ -87,15 +93,16 @@ fn Model.forget(edit self, key: Int) -> Bool {
 fn Model.restart(edit self, settings: Settings) {
   Settings { window, capacity, .. } = @settings
   is_resized = (window, capacity) != (settings.window, settings.capacity)
-  if is_resized { @keep(@parts()) }
+  if is_resized { @keep(@parts(@lows)) }
   if (settings.window < window or settings.capacity < capacity) and @lowest_rate() < settings.rate {
     @keep(Parts { lowered: 1.0 - 0.5 / F64(settings.capacity).sqrt() })
   }
 
   @start = @periods().first
   @settings = settings
+  first = @periods().first
+  if is_resized { @lows.retain(low => low.period >= first) }
   if @samples.size > settings.capacity { @make_room() }
-  if is_resized { @keep(@parts()) }
   @note_crowding()
 }
 
@@ -141,7 +148,9 @@ fn Model.make_room(edit self) {
   }
 
   excess = live.size - (3 * @settings.capacity).ceil_div(4)
+  @keep(@parts(@lows.filter(low => excess > 0 and not low.had_share)))
   if excess > 0 {
+    @lows.retain(low => low.period >= window.first or low.had_share != (share > 0))
     common = just_above(spare.sorted()[spare.size - excess - 1])
     for period in window.first..=window.last {
       // Only a change of settings can leave a period that was thinned with less than its share.
@@ -149,6 +158,7 @@ fn Model.make_room(edit self) {
       if is_busy and @draws_in(period).size >= share {
         floor = if share == 0 { 0.0 } else { just_above(@draws_in(period)[share - 1]) }
         @lowered_rates[period] = min(@rate(period), max(common, floor))
+        @lows.push(Low { period, rate: max(common, floor), had_share: share > 0 })
       }
     }
   }
@@ -316,18 +326,24 @@ fn Model.lowest_rate(self) -> F64 {
   @each_period().map(each => @rate(each)).min() else @settings.rate
 }
 
-// The parts that the current settings call for.
-fn Model.parts(self) -> Parts {
+// The parts that the current settings call for, given these lowered rates. Each of those counts for
+// as long as a period that was in the window with it is still there.
+fn Model.parts(self, lows: [Low]) -> Parts {
   Settings { window, capacity, rate: requested, .. } = @settings
-  lowest = @lowest_rate()
+  recent = lows.filter(low => i128(@periods().first) - i128(low.period) < window)
+  lowest = min(requested, recent.map(low => low.rate).min() else requested)
   is_roomy = lowest == requested and 4 * @samples.size < 3 * capacity
   if requested == 1.0 or is_roomy { return Parts {} }
-  share = F64(capacity / (2 * window))
   part = 1.0 - 0.5 / F64(capacity).sqrt()
-  Parts {
-    requested: part * max(lowest / requested, share / (share + 1.0)),
-    lowered: if lowest < requested { part } else { 1.0 },
+  if lowest == requested { return Parts { requested: part, lowered: part } }
+  share = capacity / (2 * window)
+  if share == 0 {
+    return Parts { requested: part * lowest / requested, lowered: part }
   }
+
+  // These capacities are too small for a lowered period to be let off any of this.
+  of_share = 1.0 - 0.5 / F64(share).sqrt()
+  Parts { requested: part * of_share, lowered: part * of_share }
 }
 
 // The rate that the chance of detection may count on. A stretch goes by its first period.
@@ -336,12 +352,10 @@ fn Model.sure_rate(self, period: Int) -> F64 {
   var first = period
   while first > @periods().first and @rate(first - 1) == rate { first -= 1 }
   kept = @kept_parts.get(first) else Parts {}
-  rate
-    * if rate == @settings.rate {
-      min(@parts().requested, kept.requested)
-    } else {
-      min(@parts().lowered, kept.lowered)
-    }
+  parts = @parts(@lows)
+  if_spared = @settings.rate * min(parts.requested, kept.requested)
+  if rate == @settings.rate { return if_spared }
+  min(if_spared, rate * min(parts.lowered, kept.lowered))
 }
 
 fn expect_honest_chances(report: Report<Int>, model: Model) {
