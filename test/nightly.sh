@@ -19,3 +19,30 @@ expect "$(./nightly errors.quiet 31 < /dev/null)" "backup failed: at least 1 of 
 expect "$(refusal 30 "is over")" "is over"
 echo >> errors.quiet
 expect "$(refusal 32 "the save is damaged")" "the save is damaged"
+
+# One run's input is late, and another runs meanwhile. Any that fails has to say why, and is retried.
+overlap() {
+  (sleep 1; echo slow) | ./nightly errors.quiet 2 > /dev/null 2> slow.log &
+  slow=$!
+  sleep 0.3
+  failed=
+  echo quick | ./nightly errors.quiet 2 > /dev/null 2> quick.log || failed=quick
+  wait $slow || failed="$failed slow"
+  [ "$failed" != "quick slow" ] || echo "both failed"
+  for error in $failed; do
+    [ -s $error.log ] || echo "$error failed in silence"
+    echo $error | ./nightly errors.quiet 2 > /dev/null
+  done
+
+  ./nightly errors.quiet 2 < /dev/null | sort
+}
+
+rm errors.quiet
+expect "$(overlap)" "quick: at least 1 of the nights
+slow: at least 1 of the nights"
+
+rm errors.quiet
+echo "backup failed" | ./nightly errors.quiet 1 > /dev/null
+expect "$(overlap)" "backup failed: at least 1 of the nights
+quick: at least 1 of the nights
+slow: at least 1 of the nights"
