@@ -46,3 +46,16 @@ echo "backup failed" | ./nightly errors.quiet 1 > /dev/null
 expect "$(overlap)" "backup failed: at least 1 of the nights
 quick: at least 1 of the nights
 slow: at least 1 of the nights"
+
+# However they interleave, the save then has the errors of just the runs that succeeded.
+for round in $(seq 40); do
+  if [ $((round % 2)) = 1 ]; then rm -f errors.quiet recorded; fi
+  for run in 1 2 3 4 5; do
+    error="error $round.$run"
+    (echo "$error" | ./nightly errors.quiet 1 > /dev/null 2>&1 && echo "$error" >> recorded) &
+  done
+
+  wait
+  expect "$(grep -q "error $round\." recorded || echo "every run failed")" ""
+  expect "$(./nightly errors.quiet 1 < /dev/null | cut -d: -f1 | sort)" "$(sort recorded)"
+done
