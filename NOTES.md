@@ -37,6 +37,7 @@
 14. A tracker that forgets nothing has the answers, the speed and the proofs that it would have if
     there were no forgetting.
 15. A program that imports the package can be released, with no extra step.
+16. Overlapping runs of README.md's nightly job never lose what a successful run recorded.
 
 ## Other rules
 - A sighting from an earlier period is refused, since counts alone can't tell it from a repeat.

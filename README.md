@@ -101,12 +101,23 @@ import xxh
 
 const settings = Settings { window: 30 }
 
+type Overlap {}
+
+Overlap is Shown {
+  fn text(self) -> Text { "another run saved meanwhile, so this one saved nothing. Run it again" }
+}
+
 fn hash_error(error: Str) -> u64 { xxh.xxh64(error) }
 
 // Only a missing file starts afresh. Any other failure stops the job, and leaves the file alone.
-fn load(path: Path) -> Tracker<Text> {
-  if not io.exists(path) { return Tracker<Text>.new(hash_error, settings) }
-  Tracker<Text>.restore(io.read(path), hash_error, settings)
+fn read_save(path: Path) -> List<u8>? {
+  if not io.exists(path) { return none }
+  io.read(path)
+}
+
+fn load(saved: [u8]?) -> Tracker<Text> {
+  bytes = saved else return Tracker<Text>.new(hash_error, settings)
+  Tracker<Text>.restore(bytes, hash_error, settings)
 }
 
 fn usage() -> u8 {
@@ -118,9 +129,17 @@ fn main() -> u8 {
   [file, number] = Env.args() else return usage()
   night = number.to_int() else return usage()
   path: Path = "{file}"
-  var tracker = load(path)
+  saved = read_save(path)
+  var tracker = load(saved)
   tracker.advance(night)  // Evidence expires on a night with no errors too.
   io.each_stdin_line(line => tracker.observe(line.utf8_lossy(), night))
+
+  // Updates take turns, so no run can save between this test and this save. It writes another file
+  // and renames it, so a crash leaves the old save or the new one.
+  io.update_private(path, latest => {
+    if latest != saved { fail Overlap {} }
+    tracker.save()
+  })
 
   report = tracker.report(10)
   for finding in report.findings {
@@ -128,9 +147,6 @@ fn main() -> u8 {
   }
 
   if report.is_rate_lowered { Console.print("The rate was lowered. Try a larger capacity.") }
-
-  // This writes another file and renames it, so a crash leaves the old save or the new one.
-  io.save_private(path, tracker.save())
   0
 }
 ```
@@ -139,6 +155,8 @@ After `echo "backup failed" | nightly errors.quiet 1` and the same for night 2, 
 `backup failed: at least 2 of the nights`. Giving the latest night again changes nothing, so it's
 safe to retry after a crash. Take the night from a clock that you trust, as in
 `$(($(date +%s) / 86400))`. If your package.stet has `limits`, add `may edit $1` to them.
+- **If runs overlap,** the first to save succeeds. Another that started from the same save fails with
+  a message and saves nothing, so keep its log and run it again.
 
 ## How it works
 Each key and period pair is sampled or not by its hash, so being busy within a period is no help.
