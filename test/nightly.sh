@@ -20,6 +20,16 @@ expect "$(refusal 30 "is over")" "is over"
 echo >> errors.quiet
 expect "$(refusal 32 "the save is damaged")" "the save is damaged"
 
+# A night that would leave nothing in the window is a mistake, and the message names both nights.
+rm errors.quiet
+echo "backup failed" | ./nightly errors.quiet 1 > /dev/null
+expect "$(refusal 20000 "[0-9][0-9]*" | head -2 | paste -sd " ")" "20000 1"
+expect "$(refusal 31 "[0-9][0-9]*" | head -2 | paste -sd " ")" "31 1"
+expect "$(echo "backup failed" | ./nightly errors.quiet 2)" "backup failed: at least 2 of the nights"
+expect "$(echo "backup failed" | ./nightly errors.quiet 31)" "backup failed: at least 2 of the nights"
+rm errors.quiet
+expect "$(echo "backup failed" | ./nightly errors.quiet 20000)" "backup failed: at least 1 of the nights"
+
 # One run's input is late, and another runs meanwhile. Any that fails has to say why, and is retried.
 overlap() {
   (sleep 1; echo slow) | ./nightly errors.quiet 2 > /dev/null 2> slow.log &
