@@ -30,6 +30,23 @@ expect "$(echo "backup failed" | ./nightly errors.quiet 31)" "backup failed: at 
 rm errors.quiet
 expect "$(echo "backup failed" | ./nightly errors.quiet 20000)" "backup failed: at least 1 of the nights"
 
+# Whatever the two nights, and even with no input, a run never drops the saved night's errors.
+largest=9223372036854775807
+nights="-$largest -30 -29 -1 0 1 29 30 $((largest - 30)) $((largest - 29)) $largest"
+for saved in $nights; do
+  for night in $nights; do
+    rm errors.quiet
+    echo kept | ./nightly errors.quiet "$saved" > /dev/null
+    cp errors.quiet before
+    if ./nightly errors.quiet "$night" < /dev/null > out 2> log; then
+      expect "$saved to $night: $(cat out)" "$saved to $night: kept: at least 1 of the nights"
+    else
+      cmp errors.quiet before
+      grep -e " $saved\b" log | grep -q -e " $night\b" || expect "$(cat log)" "both nights"
+    fi
+  done
+done
+
 # One run's input is late, and another runs meanwhile. Any that fails has to say why, and is retried.
 overlap() {
   (sleep 1; echo slow) | ./nightly errors.quiet 2 > /dev/null 2> slow.log &
