@@ -101,10 +101,15 @@ import xxh
 
 const settings = Settings { window: 30 }
 
-type Overlap {}
+type Refusal = overlap | too_far(Int, Int)
 
-Overlap is Shown {
-  fn text(self) -> Text { "another run saved meanwhile, so this one saved nothing. Run it again" }
+Refusal is Shown {
+  fn text(self) -> Text {
+    match self {
+      :overlap => "another run saved meanwhile, so this one saved nothing. Run it again"
+      :too_far(night, last) => "night {night} would expire all that was saved up to night {last}"
+    }
+  }
 }
 
 fn hash_error(error: Str) -> u64 { xxh.xxh64(error) }
@@ -131,13 +136,17 @@ fn main() -> u8 {
   path: Path = "{file}"
   saved = read_save(path)
   var tracker = load(saved)
+  if tracker.report(0).periods?.last is some(last) and i128(night) - last >= settings.window {
+    fail Refusal.too_far(night, last)
+  }
+
   tracker.advance(night)  // Evidence expires on a night with no errors too.
   io.each_stdin_line(line => tracker.observe(line.utf8_lossy(), night))
 
   // Updates take turns, so no run can save between this test and this save. It writes another file
   // and renames it, so a crash leaves the old save or the new one.
   io.update_private(path, latest => {
-    if latest != saved { fail Overlap {} }
+    if latest != saved { fail Refusal.overlap }
     tracker.save()
   })
 
@@ -157,6 +166,9 @@ safe to retry after a crash. Take the night from a clock that you trust, as in
 `$(($(date +%s) / 86400))`. If your package.stet has `limits`, add `may edit $1` to them.
 - **If runs overlap,** the first to save succeeds. Another that started from the same save fails with
   a message and saves nothing, so keep its log and run it again.
+- **A night that's 30 or more after the saved one is refused,** since nothing would be left in the
+  window. After a real silence of that length, remove the save. A smaller mistake isn't caught: it
+  expires the oldest nights early, and the nights that it skipped are then refused as over.
 
 ## How it works
 Each key and period pair is sampled or not by its hash, so being busy within a period is no help.
