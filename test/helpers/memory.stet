@@ -13,9 +13,28 @@ fn resident_kb() -> Int {
   line.words().get(1)?.to_int() else panic("no number")
 }
 
-fn large() -> Tracker<Int> {
-  var tracker = Tracker<Int>.new(own_number, Settings { window: 30, capacity: count })
-  for key in 0..count { tracker.observe(key, 1) }
+// Between them, these make large each part of a tracker that restoring can cut down.
+type Shape = many_keys | forgotten | one_key | gaps | own_rates
+
+fn large(shape: Shape) -> Tracker<Int> {
+  window = match shape {
+    :many_keys | :forgotten => 30
+    :one_key | :gaps => 2 * count
+    :own_rates => count / 2
+  }
+
+  var tracker = Tracker<Int>.new(own_number, Settings { window, capacity: count })
+  for n in 0..count {
+    match shape {
+      :many_keys | :forgotten => tracker.observe(n, 1)
+      :one_key => tracker.observe(0, n)
+      :gaps => tracker.observe(n, 2 * n)
+      :own_rates => for key in 2 * n..2 * n + 2 { tracker.observe(key, n / 2) }
+    }
+
+    if shape == :forgotten { tracker.forget(n) }
+  }
+
   tracker
 }
 
@@ -29,14 +48,19 @@ fn is_lean(edit tracker: Tracker<Int>) -> Bool {
 }
 
 fn main() -> u8 {
-  [action, file] = Env.args() else return 2
+  [action, name, file] = Env.args() else return 2
+  shape = Shape.from_name("{name}") else return 2
   path: Path = "{file}"
   if action == "save" {
-    io.save(path, large().save())
+    io.save(path, large(shape).save())
     return 0
   }
 
   var tracker = Tracker<Int>.restore(io.read(path), own_number, small)
+  if action == "restore" {
+    return if is_lean(edit tracker) { 0 } else { 1 }
+  }
+
   for n in 0..3_000_000 { tracker.observe(count + n, 2 + n / 10) }
   if tracker.sample_count == 750 and is_lean(edit tracker) { 0 } else { 1 }
 }
