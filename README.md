@@ -272,7 +272,7 @@ The settings may differ from the saved ones, and a forgotten key stays forgotten
 |-|-|
 | A shorter `window` | Its oldest periods expire at once, and never come back. |
 | A longer `window` | It starts where the saved one did, and grows as periods pass. |
-| `capacity` | If `sample_count` fits in it, no sample is dropped and no rate changes, not even the current period's. Otherwise the tracker makes room at once, as a full one does. |
+| `capacity` | If `sample_count` fits in it, no sample is dropped and no rate changes, not even the current period's. Otherwise the tracker makes room at once, as a full one does. It only keeps the memory that the new capacity allows, though restoring needs room for the whole save while it runs. |
 | The share | It follows the new settings. A period that was thinned below its new share gets nothing back, and loses no more unless it outgrows that share. |
 | `longest_step` | The new one, or none, applies from the next sighting. |
 | `rate` | It can't change. |
@@ -388,6 +388,9 @@ rate can tell them apart, as when two keys in one period have the same hash.
   every one-byte change of a save is tried. So are forged saves, and one in each format that must
   always be read. A tracker that forgets nothing is compared with an older version's bytes.
 - That the same calls give the same bytes, and the size and speed of the largest saves.
+- That a tracker which is restored with less room gives its memory back.
+- That the nightly job loses no successful run's errors when runs overlap, and that it refuses a
+  night that's too far ahead.
 - That a program which imports the package can be released. Scripts release and run each example
   above, and a program that makes every call with pairs as keys.
 

@@ -100,7 +100,7 @@ pub fn Cuts.lower(edit self, window: Periods, threshold: Threshold) {
   proof pigeonhole_in_range(@steps, cut => cut.period, window.first, window.last + 1)
 }
 
-// Forgets the periods before the window.
+// Forgets the periods before the window, and frees their memory.
 pub fn Cuts.narrow(edit self, window: Periods) {
   proved require @end_by(window.last)
 
@@ -112,6 +112,8 @@ pub fn Cuts.narrow(edit self, window: Periods) {
 
   @steps.retain(cut => cut.period >= window.first)
   @sampled.retain(run => run.last >= window.first)
+  @steps.shrink_to_fit()
+  @sampled.shrink_to_fit()
   proof pigeonhole_in_range(@steps, cut => cut.period, window.first, window.last + 1)
   proof pigeonhole_in_range(@sampled, run => run.last, window.first, window.last + 1)
 }

@@ -179,7 +179,14 @@ fn Tracker.resize(edit self, before: Periods, settings: Settings) {
   @periods = window
   @sampler.narrow(window)
   margin.carry(edit @carried, window, margins)
-  if @sample_count > settings.capacity { @make_room(window) }
+  @carried.shrink_to_fit()
+  if @sample_count > settings.capacity {
+    @make_room(window)
+
+    // Making room keeps the maps' memory for the next keys, but they may never be that large again.
+    @trails.shrink_to_fit()
+    @forgotten_until.shrink_to_fit()
+  }
 }
 
 // The claims above are written in terms of these definitions, which are never compiled.
