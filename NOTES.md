@@ -1,13 +1,8 @@
 # Notes
 
-## Open questions
-- If a key is seen, forgotten and seen again, all in one period, should that last sighting count?
-  The ticket on forgetting has a key that turns up again counted afresh, but this is a repeat, which
-  by rule 1 and SPEC.md never changes the summary. Rule 1 is kept, so the key can only come back in
-  a later period. Otherwise a job that's retried would bring back a fault that had been mended.
-
 ## Rules that must always hold
 1. Repeating a key within one period never changes the summary, even if it was forgotten in between.
+   So such a key only comes back in a later period.
 2. A key's guaranteed count is never above the number of periods of the window in which it appeared.
 3. A key that was sampled within the window, and hasn't been forgotten since, is followed, and none
    of its later periods is missed.
