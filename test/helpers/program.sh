@@ -14,15 +14,17 @@ example() {
     "$package/README.md"
 }
 
-# Releases standard input as a program with this name. A second argument is added to its limits.
-release() {
+# Makes standard input the main file of NAME.project. A second argument is added to its limits.
+new_program() {
   stet new "$1.project" tool empty > /dev/null
-  (
-    cd "$1.project"
-    cat > src/main.stet
-    [ $# = 1 ] || echo "  $2" >> package.stet
-    stet add "$package" local/quiet
-    stet release
-  ) >&2
+  cat > "$1.project/src/main.stet"
+  [ $# = 1 ] || echo "  $2" >> "$1.project/package.stet"
+  (cd "$1.project" && stet add "$package" local/quiet)
+}
+
+# Does the same, and releases it as NAME.
+release() {
+  new_program "$@"
+  (cd "$1.project" && stet release)
   cp "$1.project/out/main" "$1"
 }
