@@ -218,12 +218,19 @@ same hash stand or fall together.
 | `chance_of_detection(n)` | The chance that a key which appeared in n periods is being followed, if those had the lowest rates. Such a key may still rank below `top`. It supposes that the hashes look random. On average over many streams it's no higher than the share that's found, and with a small capacity or share it runs low, as below. The limits of that promise are also below. |
 
 For a key in every period of an evenly busy stream, the stated chance was lower than the share found
-by up to this much of that share:
+by up to about this much of that share. bench/chances.stet measured it, with windows from 1 to 1,000
+and up to 30 times as many keys as the capacity.
 
-| Capacity | 1 | 4 | 10 | 20 | 100 | 1,000 |
-|-|-|-|-|-|-|-|
-| `rate` is 1 | 50% | 20% | 8% | 5% | 1% | 0.2% |
-| `rate` is below 1 | 75% | 45% | 30% | 20% | 7% | 2% |
+| Capacity | 1 | 4 | 10 | 20 | 100 | 1,000 | 100,000 |
+|-|-|-|-|-|-|-|-|
+| `rate` is 1, any `window` | 35% | 17% | 9% | 5% | 1% | 1% | 1% |
+| `rate` is below 1, `window` up to 30 | 75% | 65% | 60% | 60% | 55% | 15% | 2% |
+| `rate` is below 1, `window` of 365 | 75% | 60% | 45% | 40% | 25% | 50% | 3% |
+| `rate` is below 1, `window` of 1,000 | 75% | 60% | 45% | 40% | 25% | 25% | 4% |
+
+The worst window is one that makes the share 1. The chance can then be about half of what's found at
+any capacity, as with a window of 50,000 and the default. After a flood with a share of 0, it can be
+far lower still.
 
 Below a `rate` of 1, a period can owe its rate to the keys that it missed, so the chance only counts
 on part of it. Nothing is taken off until the tracker has been three quarters full.
