@@ -1,5 +1,11 @@
 # Notes
 
+## Open questions
+- Does rule 6 cover the periods in a save from before the margins were kept? Such a save doesn't show
+  that an emptier tracker was once full, or with a share of 0, an expired rate that a later lowering
+  replaced. It gets the margins that it does show, so it may be promised too much for up to a window.
+  To be sure, every such save would have to state a lower chance, and with a share of 0, none at all.
+
 ## Rules that must always hold
 1. Repeating a key within one period never changes the summary, even if it was forgotten in between.
    So such a key only comes back in a later period.

@@ -247,10 +247,10 @@ on part of it. Nothing is taken off until the tracker has been three quarters fu
 - **At a `rate` of 1 and a tiny capacity,** for a key that appears only in the newest period, or late
   in its period. With a window of 6, a capacity of 4 and 36 keys a night, the fifth night's are
   promised 9% too much. The worst found at a capacity of 12 was 4%, and none was at 100 or 1,000.
-- **Below a `rate` of 1, at a capacity under 100,** where there's no promise. But the worst found was
-  no excess at all, beyond the noise of measuring, in 55,000 kinds of stream with capacities from 1
-  to 99. Those had floods, late keys and changes of settings, and the nearest were then run at least
-  30,000 times each.
+- **Below a `rate` of 1, at a capacity under 100,** where there's no promise. The worst found was
+  no excess beyond the noise of measuring, which was about 1%. That's from 55,000 kinds of stream with
+  capacities from 1 to 99, and with floods, late keys and changes of settings. The nearest were run at
+  least 30,000 times each.
 
 A save from a version with smaller margins gets the ones above as far as it shows what they should
 be. It doesn't show that an emptier tracker was once full, or with a share of 0, an expired rate that
