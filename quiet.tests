@@ -1,10 +1,5 @@
-import xxh
-
-fn hash_text(key: Str) -> u64 { xxh.xxh64(key) }
-
-fn counts(tracker: Tracker<Text>) -> List<(Text, Int)> {
-  tracker.report(100).findings.map(finding => (finding.key, finding.guaranteed))
-}
+import /test/helpers/hashes { hash_text }
+import ./tests/helpers { counts }
 
 test "a nightly fault ranks above one that was briefly very busy" {
   var tracker = Tracker<Text>.new(hash_text, Settings { window: 30 })

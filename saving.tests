@@ -4,15 +4,15 @@ import codec
 import crc
 import ./cuts { Cut }
 import ./sieve { PerPeriod }
-
-fn hash_number(key: Int) -> u64 { u64.wrap(key) }
+import /test/helpers/hashes { own_number }
+import ./tests/helpers { restored_numbers }
 
 // This has been through shares of 0 and 1 at a rate below 1, so every part of its save is in use.
 fn veteran() -> Tracker<Int> {
-  var tracker = Tracker<Int>.new(hash_number, Settings { window: 6, capacity: 6, rate: 0.5 })
+  var tracker = Tracker<Int>.new(own_number, Settings { window: 6, capacity: 6, rate: 0.5 })
   for night in [1, 2, 4, 5] {
     if night == 5 {
-      tracker = restored(tracker.save(), Settings { window: 4, capacity: 8, rate: 0.5 })
+      tracker = restored_numbers(tracker.save(), Settings { window: 4, capacity: 8, rate: 0.5 })
     }
 
     for key in 0..40 / night { tracker.observe(key, night) }
@@ -31,13 +31,9 @@ fn forgetful() -> Tracker<Int> {
   tracker
 }
 
-fn restored(saved: [u8], settings: Settings) -> Tracker<Int> {
-  Tracker<Int>.restore(saved, hash_number, settings)
-}
-
 // Fills the tracker in its current period and the next, and in the last of all.
 fn carry_on(saved: [u8], settings: Settings) {
-  var tracker = restored(saved, settings) catch _ { return }
+  var tracker = restored_numbers(saved, settings) catch _ { return }
   expect tracker.sample_count <= settings.capacity
   now = tracker.report(0).periods?.last else 0
   for period in [now, now.saturating_add(1), Int.max_value()] {
@@ -102,7 +98,10 @@ test "a save whose parts don't fit together is damaged" {
     else => save.trails[0].samples.clear()
   }
 
-  expect restored(saves.encode(Contents { save }), Settings { window: 4, rate: 0.5 }) fails :damaged
+  expect restored_numbers(saves.encode(Contents { save }), Settings {
+    window: 4,
+    rate: 0.5,
+  }) fails :damaged
 }
 
 test "a save whose forgotten keys don't fit its trails is damaged" {
@@ -113,7 +112,7 @@ test "a save whose forgotten keys don't fit its trails is damaged" {
     else => contents.forgotten_until[0] = contents.save.trails[0].last_seen + 1
   }
 
-  expect restored(saves.encode(contents), Settings { window: 4, rate: 0.5 }) fails :damaged
+  expect restored_numbers(saves.encode(contents), Settings { window: 4, rate: 0.5 }) fails :damaged
 }
 
 // The version that wrote the saves below kept smaller margins.
@@ -134,7 +133,7 @@ const format_1 = """
 
 test "a save in format 1 is still read" {
   saved = codec.from_base64(format_1.replace("\n", "")) else panic("it's base64")
-  tracker = restored(saved, Settings { window: 4, capacity: 8, rate: 0.5 })
+  tracker = restored_numbers(saved, Settings { window: 4, capacity: 8, rate: 0.5 })
   expect tracker.report(10) == veteran().report(10) and tracker.save() == saved
   expect without_margins(saved) == without_margins(veteran().save())
 }
@@ -149,7 +148,7 @@ const format_2 = """
 
 test "a save in format 2 is still read" {
   saved = codec.from_base64(format_2.replace("\n", "")) else panic("it's base64")
-  tracker = restored(saved, Settings { window: 4, capacity: 8, rate: 0.5 })
+  tracker = restored_numbers(saved, Settings { window: 4, capacity: 8, rate: 0.5 })
   expect tracker.report(10) == forgetful().report(10) and tracker.save() == saved
   expect without_margins(saved) == without_margins(forgetful().save())
 }
@@ -157,9 +156,9 @@ test "a save in format 2 is still read" {
 test "an earlier version's save gets the margin for a flood that has expired" {
   // The shares are 1 and 0.
   settings = Settings { window: each(50, 100), capacity: 100, rate: 0.5 }
-  var tracker = Tracker<Int>.new(hash_number, settings)
+  var tracker = Tracker<Int>.new(own_number, settings)
   for key in 0..2000 { tracker.observe(key, 1) }
   tracker.advance(settings.window + 1)
-  report = restored(without_margins(tracker.save()), settings).report(0)
+  report = restored_numbers(without_margins(tracker.save()), settings).report(0)
   expect report == tracker.report(0) and report.chance_of_detection(1) < 0.25
 }

@@ -1,10 +1,9 @@
 // Measures how low the chance of detection runs, for README.md's table. It's given a capacity, and
 // takes several minutes, or 40 for the default.
 import quiet { Settings, Tracker }
+import /test/helpers/hashes { own_number }
 
 const sightings_per_stream = 200_000_000
-
-fn own_number(key: Int) -> u64 { u64(key) }
 
 // The same keys come in every period for two windows. Returns how far the stated chance is below
 // the share found, as a part of that share, and the standard error of that.

@@ -1,9 +1,8 @@
 // Times ten million sightings in each of several shapes of stream.
 import quiet { Settings, Tracker }
+import /test/helpers/hashes { own_number }
 
 const sightings = 10_000_000
-
-fn own_number(key: Int) -> u64 { u64(key) }
 
 fn time(name: Str, settings: Settings, per_period: Int, key_of: fn(Int) -> Int, step: Int = 1) {
   var tracker = Tracker<Int>.new(own_number, settings)

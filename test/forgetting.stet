@@ -1,9 +1,8 @@
 // Forgets every key of a full tracker of the default capacity, in the shapes that could be slow.
 import quiet { Settings, Tracker }
+import /test/helpers/hashes { own_number }
 
 const count = 100_000
-
-fn own_number(key: Int) -> u64 { u64.wrap(key) }
 
 fn forgets_many_keys() -> Bool {
   settings = Settings { window: 30 }

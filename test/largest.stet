@@ -1,7 +1,6 @@
 // Saves and restores a full tracker of the default capacity, in the shapes that could be slow.
 import quiet { Settings, Tracker }
-
-fn own_number(key: Int) -> u64 { u64.wrap(key) }
+import /test/helpers/hashes { own_number }
 
 fn is_quick(name: Str, settings: Settings, sighting: fn(Int) -> (Int, Int)) -> Bool {
   var tracker = Tracker<Int>.new(own_number, settings)

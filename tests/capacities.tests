@@ -1,25 +1,16 @@
 // Restores a tracker with more room, or with less.
-import quiet { Periods, Report, Settings, Tracker }
-
-fn own_number(key: Int) -> u64 { u64(key) }
-
-fn restored(tracker: Tracker<Int>, window: Int, capacity: Int) -> Tracker<Int> {
-  Tracker<Int>.restore(tracker.save(), own_number, Settings { window, capacity })
-}
+import quiet { Periods, Settings, Tracker }
+import /test/helpers/hashes { own_number }
+import ./helpers { rate_in, restored_numbers }
 
 fn log_keys(edit tracker: Tracker<Int>, night: Int, first: Int, count: Int) {
   for key in first..first + count { tracker.observe(key, night) }
 }
 
-fn rate_in(report: Report<Int>, night: Int) -> F64 {
-  stretch = report.stretches.first_where(each => night <= each.periods.last) else panic("no rate")
-  stretch.rate
-}
-
 test "raising the capacity keeps the month, and the rate recovers as it expires" {
   var small = Tracker<Int>.new(own_number, Settings { window: 30, capacity: 1000 })
   for night in 1..=30 { log_keys(edit small, night, 0, 2000) }
-  var tracker = restored(small, 30, 100_000)
+  var tracker = restored_numbers(small.save(), Settings { window: 30, capacity: 100_000 })
   expect tracker.report(2000) == small.report(2000) and tracker.sample_count == small.sample_count
 
   saved = tracker.save()
@@ -38,10 +29,12 @@ test "a smaller capacity changes nothing if the samples fit, and else the busy n
   var large = Tracker<Int>.new(own_number, Settings { window: 30 })
   for night in 1..=30 { log_keys(edit large, night, 0, 10) }
   log_keys(edit large, 30, 1000, 50_000)
-  expect restored(large, 30, 50_300).report(60_000) == large.report(60_000)
-  expect restored(large, 30, 50_299).sample_count == 37_725
+  saved = large.save()
+  fitting = restored_numbers(saved, Settings { window: 30, capacity: 50_300 })
+  expect fitting.report(60_000) == large.report(60_000)
+  expect restored_numbers(saved, Settings { window: 30, capacity: 50_299 }).sample_count == 37_725
 
-  small = restored(large, 30, 1000)
+  small = restored_numbers(saved, Settings { window: 30, capacity: 1000 })
   report = small.report(10)
   expect small.sample_count == 750 and report.is_rate_lowered
   expect report.stretches.filter(stretch => stretch.rate < 1.0).map(stretch => stretch.periods)
@@ -54,7 +47,7 @@ test "making room spares a current period that has no samples yet" {
   var large = Tracker<Int>.new(own_number, Settings { window })
   log_keys(edit large, 1, 0, 1000)
   large.advance(2)
-  var small = restored(large, window, 100)
+  var small = restored_numbers(large.save(), Settings { window, capacity: 100 })
   log_keys(edit small, 2, 0, 20)
   expect small.sample_count == 95
   expect rate_in(small.report(0), 1) < 0.1 and rate_in(small.report(0), 2) == 1.0
@@ -66,12 +59,12 @@ test "a period below its new share is left alone until it outgrows it" {
   log_keys(edit small, 1, 0, 1000)
   rate = rate_in(small.report(0), 1)
 
-  var calm = restored(small, 2, 1000)
+  var calm = restored_numbers(small.save(), Settings { window: 2, capacity: 1000 })
   log_keys(edit calm, 2, 1_000_000, 100_000)
   expect rate_in(calm.report(0), 1) == rate and rate_in(calm.report(0), 2) < 0.01
   expect calm.report(1000).findings.count(finding => finding.key < 1000) == small.sample_count
 
-  var busy = restored(small, 2, 1000)
+  var busy = restored_numbers(small.save(), Settings { window: 2, capacity: 1000 })
   log_keys(edit busy, 1, 1000, 4000)
   log_keys(edit busy, 2, 1_000_000, 100_000)
   expect rate_in(busy.report(0), 1) < rate
@@ -81,7 +74,8 @@ test "a period below its new share is left alone until it outgrows it" {
 test "the largest settings cost nothing until they're used" {
   var tracker = Tracker<Int>.new(own_number, Settings { window: 1 << 60, capacity: 10 })
   for night in [1, 1 << 59] { log_keys(edit tracker, night, 0, 100) }
-  huge = restored(tracker, each(1 << 60, Int.max_value()), Int.max_value())
+  largest = Settings { window: each(1 << 60, Int.max_value()), capacity: Int.max_value() }
+  huge = restored_numbers(tracker.save(), largest)
   expect huge.report(10) == tracker.report(10) and huge.save().size < 1000
 }
 
@@ -94,7 +88,7 @@ test "a margin is kept until its periods expire, however often the settings chan
   for night in 2..=4 {
     expect tracker.report(0).stretches[0] == before[0]
     settings.capacity = 1_000_000 * night
-    tracker = Tracker<Int>.restore(tracker.save(), own_number, settings)
+    tracker = restored_numbers(tracker.save(), settings)
     log_keys(edit tracker, night, 0, 100)
   }
 

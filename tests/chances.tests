@@ -1,8 +1,7 @@
 // Compares the stated chance of detection with the share of keys that's really found, on average
 // over many streams. Nothing is random, so each run gives the same numbers.
 import quiet { Settings, Tracker }
-
-fn own_number(key: Int) -> u64 { u64(key) }
+import /test/helpers/hashes { own_number }
 
 // Gives each tracker keys of its own in one period. Returns the mean stated chance and share found.
 fn means(capacity: Int, keys: Int, trackers: Int) -> (F64, F64) {

@@ -1,10 +1,10 @@
 // Floods a tracker of the default capacity, and looks for the faults that were there all along.
 import quiet { Periods, Report, Settings, Tracker }
 import ./draws { draw }
+import /test/helpers/hashes { own_number }
+import ./helpers { rate_in }
 
 const faults = 1000
-
-fn own_number(key: Int) -> u64 { u64(key) }
 
 // The faults are the keys below 1,000, and every other key comes only once.
 fn for_each_key(night: Int, one_offs: Int, visit: fn(Int)) {
@@ -60,10 +60,10 @@ test "a flood lowers only its own night's rate, and is forgotten with that night
 
 // How many of the night's keys come under the rate that's reported for it.
 fn samples_in(report: Report<Int>, night: Int, one_offs: Int) -> Int {
-  stretch = report.stretches.first_where(each => night <= each.periods.last) else panic("no rate")
+  rate = rate_in(report, night)
   var count = 0
   for_each_key(night, one_offs, key => {
-    if draw(own_number(key), night) < stretch.rate { count += 1 }
+    if draw(own_number(key), night) < rate { count += 1 }
   })
 
   count

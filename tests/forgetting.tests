@@ -1,13 +1,8 @@
 // Tells a tracker to forget a fault that has been mended.
 import codec
 import quiet { Finding, Late, Periods, Report, Settings, Tracker }
-import xxh
-
-const month = Settings { window: 30 }
-
-fn hash_text(key: Str) -> u64 { xxh.xxh64(key) }
-
-fn hash_number(key: Int) -> u64 { u64.wrap(key) }
+import /test/helpers/hashes { hash_text, own_number }
+import ./helpers { counts, month, restored_texts }
 
 fn three_weeks() -> Tracker<Text> {
   var tracker = Tracker<Text>.new(hash_text, month)
@@ -35,10 +30,6 @@ fn exact(key: Text, guaranteed: Int, since: Int, last_seen: Int, absence: Int) -
     last_seen,
     longest_absence: absence,
   }
-}
-
-fn counts(report: Report<Text>) -> List<(Text, Int)> {
-  report.findings.map(finding => (finding.key, finding.guaranteed))
 }
 
 test "a forgotten key leaves the report, and only a followed key can be forgotten" {
@@ -78,7 +69,7 @@ test "a repeat doesn't bring back a key that was forgotten in the same period" {
   expect tracker.forget("disk full")
   saved = tracker.save()
   tracker.observe("disk full", 21)
-  expect counts(tracker.report(10)) == [("backup failed", 20)] and tracker.save() == saved
+  expect counts(tracker, 10) == [("backup failed", 20)] and tracker.save() == saved
   tracker.observe("disk full", 22)
   expect tracker.report(10).findings[1] == exact("disk full", 1, 22, 22, 0)
 }
@@ -90,9 +81,9 @@ test "forgetting mended faults lets a new one into the top ten" {
   }
 
   for night in 31..=33 { tracker.observe("new fault", night) }
-  expect counts(tracker.report(10)) == List.filled_by(10, n => ("fault {n}", 27))
+  expect counts(tracker, 10) == List.filled_by(10, n => ("fault {n}", 27))
   for n in [0, 4, 9] { expect tracker.forget("fault {n}") }
-  expect counts(tracker.report(10))
+  expect counts(tracker, 10)
     == [1, 2, 3, 5, 6, 7, 8].map(n => ("fault {n}", 27)) + [("new fault", 3)]
 }
 
@@ -102,7 +93,7 @@ fn without(report: Report<Int>, key: Int) -> Report<Int> {
 
 test "a crowded tracker keeps its rates and its other findings, then and later" {
   var plain =
-    Tracker<Int>.new(hash_number, Settings { ..month, capacity: 1000, rate: each(1.0, 0.5) })
+    Tracker<Int>.new(own_number, Settings { ..month, capacity: 1000, rate: each(1.0, 0.5) })
   for night in 1..=30 {
     for key in 0..2000 { plain.observe(key, night) }
   }
@@ -141,18 +132,14 @@ test "a key can be forgotten in the first and last periods of all" {
   }
 }
 
-fn restored(saved: [u8], settings: Settings) -> Tracker<Text> {
-  Tracker<Text>.restore(saved, hash_text, settings)
-}
-
 test "a restored tracker counts a forgotten key afresh" {
-  expect_a_fresh_count(restored(mended().save(), month))
+  expect_a_fresh_count(restored_texts(mended().save(), month))
 }
 
 test "a forgotten key stays forgotten, whatever the settings" {
   (window, capacity) = each((7, 100_000), (60, 100_000), (30, 10))
-  var tracker = restored(mended().save(), Settings { window, capacity })
-  plain = restored(three_weeks().save(), Settings { window, capacity }).report(10)
+  var tracker = restored_texts(mended().save(), Settings { window, capacity })
+  plain = restored_texts(three_weeks().save(), Settings { window, capacity }).report(10)
   expect plain.findings[0].key == "backup failed"
   expect tracker.report(10) == Report { ..plain, findings: plain.findings[1..] }
   expect not tracker.forget("backup failed")
@@ -173,8 +160,8 @@ fn older_bytes() -> List<u8> {
 }
 
 test "a key in an older version's save can be forgotten" {
-  var tracker = restored(older_bytes(), month)
-  expect counts(tracker.report(1)) == [("backup failed", 20)]
+  var tracker = restored_texts(older_bytes(), month)
+  expect counts(tracker, 1) == [("backup failed", 20)]
   expect tracker.forget("backup failed") and tracker.report(10) == mended().report(10)
 }
 
@@ -186,5 +173,5 @@ test "a save is in format 2 until its forgotten keys have been dropped" {
   var tracker = mended()
   tracker.advance(50)
   expect tracker.save()[6] == 2
-  expect restored(tracker.save(), Settings { ..month, capacity: 10 }).save()[6] == 1
+  expect restored_texts(tracker.save(), Settings { ..month, capacity: 10 }).save()[6] == 1
 }

@@ -1,8 +1,8 @@
 // Passes keys in the forms that a caller has them in.
 import quiet { Settings, Tracker }
 import xxh
-
-fn hash_text(key: Str) -> u64 { xxh.xxh64(key) }
+import /test/helpers/hashes { hash_text }
+import ./helpers { counts }
 
 test "the lines of a log can be passed as they are" {
   var tracker = Tracker<Text>.new(hash_text, Settings { window: 30 })
@@ -10,15 +10,10 @@ test "the lines of a log can be passed as they are" {
     for line in log.lines() { tracker.observe(line, night) }
   }
 
-  expect tracker.report(10).findings.map(finding => (finding.key, finding.guaranteed))
-    == [("backup failed", 2), ("timeout", 1)]
+  expect counts(tracker) == [("backup failed", 2), ("timeout", 1)]
 }
 
 fn hash_bytes(key: [u8]) -> u64 { xxh.xxh64(key) }
-
-fn counts<K: Key + Copy + Owned>(tracker: Tracker<K>) -> List<(K, Int)> {
-  tracker.report(10).findings.map(finding => (finding.key, finding.guaranteed))
-}
 
 test "a text is the same key whether it's owned or borrowed" (key: Text) {
   var tracker = Tracker<Text>.new(hash_text, Settings { window: 30 })

@@ -2,6 +2,8 @@
 import quiet { Finding, Late, Periods, Report, Settings, TooFarAhead, Tracker }
 import random
 import ./draws { draw }
+import /test/helpers/hashes { seeded_number }
+import ./helpers { restored_numbers }
 
 // There are few keys and short waits, so that keys repeat and windows overlap.
 type Name = Int where 0 <= it < 6
@@ -21,8 +23,6 @@ type Step =
   | restart(Change)
 
 data Change { window: Window, capacity: Capacity, longest_step: LongestStep? = none }
-
-fn hash_number(key: Int, seed: u64) -> u64 { u64.wrap(key) ^ seed }
 
 // How much of the requested rate the chance of detection may count on, and of a lowered one.
 data Parts { requested: F64 = 1.0, lowered: F64 = 1.0 }
@@ -65,7 +65,7 @@ fn Model.each_period(self) -> List<Int> {
 
 fn Model.rate(self, period: Int) -> F64 { @lowered_rates.get(period) else @settings.rate }
 
-fn Model.draw(self, key: Int, period: Int) -> F64 { draw(hash_number(key, @seed), period) }
+fn Model.draw(self, key: Int, period: Int) -> F64 { draw(seeded_number(key, @seed), period) }
 
 fn Model.is_sampled(self, key: Int, period: Int) -> Bool { @draw(key, period) < @rate(period) }
 
@@ -254,16 +254,12 @@ fn take_step(edit tracker: Tracker<Int>, edit model: Model, step: Step) {
       expect tracker.forget(key) == was_followed
       expect was_followed or tracker.save() == saved
     }
-    :stop => tracker = restored(tracker, model)
+    :stop => tracker = restored_numbers(tracker.save(), model.settings, model.seed)
     :restart(Change { window, capacity, longest_step }) => {
       model.restart(Settings { ..model.settings, window, capacity, longest_step })
-      tracker = restored(tracker, model)
+      tracker = restored_numbers(tracker.save(), model.settings, model.seed)
     }
   }
-}
-
-fn restored(tracker: Tracker<Int>, model: Model) -> Tracker<Int> {
-  Tracker<Int>.restore(tracker.save(), hash_number(_, model.seed), model.settings)
 }
 
 fn see(edit tracker: Tracker<Int>, edit model: Model, key: Int) {
@@ -400,7 +396,7 @@ fn first_period(era: Era, steps: [Step]) -> Int {
 
 fn compare(settings: Settings, seed: u64, era: Era, steps: [Step]) {
   start = first_period(era, steps)
-  var tracker = Tracker<Int>.new(hash_number(_, seed), settings)
+  var tracker = Tracker<Int>.new(seeded_number(_, seed), settings)
   var model = Model { settings, seed, start, now: start }
   tracker.advance(start)
   for step in steps {

@@ -1,18 +1,13 @@
 // Stops a tracker, and carries on from its bytes.
-import quiet { Late, Periods, Rates, Report, Settings, TooFarAhead, Tracker }
-import xxh
-
-const month = Settings { window: 30 }
-
-fn hash_text(key: Str) -> u64 { xxh.xxh64(key) }
-
-fn hash_number(key: Int) -> u64 { u64.wrap(key) }
+import quiet { Late, Periods, Rates, Settings, TooFarAhead, Tracker }
+import /test/helpers/hashes { hash_text, own_number }
+import ./helpers { counts, month, restored_numbers, restored_texts }
 
 // A job that keeps nothing but the bytes from one of its 40 nights to the next.
 fn last_save() -> List<u8> {
   var saved = Tracker<Text>.new(hash_text, month).save()
   for night in 1..=40 {
-    var tracker = Tracker<Text>.restore(saved, hash_text, month)
+    var tracker = restored_texts(saved, month)
     tracker.observe("backup failed", night)
     if night % 7 == 0 { tracker.observe("disk full", night) }
     if night is 38..=39 {
@@ -25,21 +20,17 @@ fn last_save() -> List<u8> {
   saved
 }
 
-fn counts(report: Report<Text>) -> List<(Text, Int)> {
-  report.findings.map(finding => (finding.key, finding.guaranteed))
-}
-
 test "a nightly job keeps its month in the bytes" {
-  tracker = Tracker<Text>.restore(last_save(), hash_text, month)
+  tracker = restored_texts(last_save(), month)
   report = tracker.report(10)
   expect report.periods == Periods { first: 11, last: 40 } and tracker.sample_count == 47
-  expect counts(report) == [("backup failed", 30), ("disk full", 4), ("connection refused", 2)]
+  expect counts(tracker) == [("backup failed", 30), ("disk full", 4), ("connection refused", 2)]
   expect report.findings[1].followed_since == 14 and report.findings[1].longest_absence == 6
 }
 
 test "a restored tracker knows a repeat, and a period that's over" {
   saved = last_save()
-  var tracker = Tracker<Text>.restore(saved, hash_text, month)
+  var tracker = restored_texts(saved, month)
   tracker.observe("backup failed", 40)
   expect tracker.save() == saved
   expect tracker.observe("backup failed", 39) fails Late { period: 39, current: 40 }
@@ -49,12 +40,10 @@ test "stopping in the middle of busy periods changes no report" {
   set_time_limit(120s)
   (window, rate, step) = each((30, 1.0, 1), (30, 0.5, 1), (1_000_000, 1.0, 2))
   settings = Settings { window, capacity: 1000, rate }
-  var steady = Tracker<Int>.new(hash_number, settings), stopped = copy steady, sightings = 0
+  var steady = Tracker<Int>.new(own_number, settings), stopped = copy steady, sightings = 0
   for night in step..=60 by step {
     for n in 0..2050 {
-      if sightings % 777 == 0 {
-        stopped = Tracker<Int>.restore(stopped.save(), hash_number, settings)
-      }
+      if sightings % 777 == 0 { stopped = restored_numbers(stopped.save(), settings) }
 
       key = if n < 50 { n } else { 10_000 * night + n }
       steady.observe(key, night)
@@ -69,20 +58,18 @@ test "stopping in the middle of busy periods changes no report" {
 
 test "a save that's cut short, added to or altered is refused" {
   saved = last_save()
-  for size in 0..saved.size {
-    expect Tracker<Text>.restore(saved[..size], hash_text, month) fails :damaged
-  }
+  for size in 0..saved.size { expect restored_texts(saved[..size], month) fails :damaged }
 
-  expect Tracker<Text>.restore(concat([saved, [0]]), hash_text, month) fails :damaged
+  expect restored_texts(concat([saved, [0]]), month) fails :damaged
   for at in 0..saved.size {
     var changed = copy saved
     changed[at] +%= 1
-    expect Tracker<Text>.restore(changed, hash_text, month) fails :damaged
+    expect restored_texts(changed, month) fails :damaged
   }
 
   var later = copy saved
   later[6] = 3
-  expect Tracker<Text>.restore(later, hash_text, month) fails :unknown_format(3)
+  expect restored_texts(later, month) fails :unknown_format(3)
 }
 
 fn other_hash(key: Str, odd_one: Text) -> u64 {
@@ -103,19 +90,15 @@ test "another rate is refused, even if the hash function differs too" {
 }
 
 test "a save of another type of key is damaged, whatever its rate" {
-  expect Tracker<Int>.restore(last_save(), hash_number, Settings {
-    ..month,
-    rate: each(1.0, 0.5),
-  }) fails :damaged
+  expect restored_numbers(last_save(), Settings { ..month, rate: each(1.0, 0.5) }) fails :damaged
 }
 
 test "a save is small, however far apart its periods are" {
   settings = Settings { window: Int.max_value() }
-  var tracker = Tracker<Int>.new(hash_number, settings)
+  var tracker = Tracker<Int>.new(own_number, settings)
   for period in [Int.min_value(), Int.max_value()] { tracker.observe(7, period) }
   expect tracker.save().size < 1000
-  expect Tracker<Int>.restore(tracker.save(), hash_number, settings).report(10)
-    == tracker.report(10)
+  expect restored_numbers(tracker.save(), settings).report(10) == tracker.report(10)
 }
 
 // This has no line for Bytes.
@@ -145,32 +128,28 @@ test "keys that read back as one are damage, and aren't merged" {
   expect Tracker<Place>.restore_with(saved, hash_place, month, read_place) fails :damaged
 }
 
-fn restored(saved: [u8], settings: Settings) -> Tracker<Text> {
-  Tracker<Text>.restore(saved, hash_text, settings)
-}
-
 test "the new longest step, or none, applies from the next sighting" {
-  var tracker = restored(last_save(), Settings { ..month, longest_step: 7 })
+  var tracker = restored_texts(last_save(), Settings { ..month, longest_step: 7 })
   expect tracker.observe("backup failed", 48) fails TooFarAhead { period: 48, current: 40 }
   tracker.observe("backup failed", 47)
-  tracker = restored(tracker.save(), month)
+  tracker = restored_texts(tracker.save(), month)
   tracker.observe("backup failed", 1000)
 }
 
 test "a shorter window expires its oldest periods, and they never come back" {
-  week = restored(last_save(), Settings { window: 7 })
+  week = restored_texts(last_save(), Settings { window: 7 })
   report = week.report(10)
   expect report.periods == Periods { first: 34, last: 40 }
-  expect counts(report) == [("backup failed", 7), ("connection refused", 2), ("disk full", 1)]
-  expect restored(week.save(), month).report(10) == report
+  expect counts(week) == [("backup failed", 7), ("connection refused", 2), ("disk full", 1)]
+  expect restored_texts(week.save(), month).report(10) == report
 }
 
 test "a longer window starts where the saved one did, and grows" {
-  var tracker = restored(last_save(), Settings { window: 60 })
-  expect tracker.report(10) == restored(last_save(), month).report(10)
+  var tracker = restored_texts(last_save(), Settings { window: 60 })
+  expect tracker.report(10) == restored_texts(last_save(), month).report(10)
   tracker.observe("backup failed", 41)
-  expect counts(tracker.report(1)) == [("backup failed", 31)]
+  expect counts(tracker, 1) == [("backup failed", 31)]
   for night in 42..=75 { tracker.observe("backup failed", night) }
   expect tracker.report(1).periods == Periods { first: 16, last: 75 }
-  expect counts(tracker.report(1)) == [("backup failed", 60)]
+  expect counts(tracker, 1) == [("backup failed", 60)]
 }

@@ -1,6 +1,7 @@
 // Compares the estimates with the truth, for a fault that keeps a schedule through a flood. This
 // knows nothing of how an estimate is worked out.
 import quiet { Finding, Settings, Tracker }
+import /test/helpers/hashes { seeded_number }
 
 const nights = 140
 const capacity = 600
@@ -18,8 +19,6 @@ fn Schedule.has(self, night: Int) -> Bool {
     or @more_offsets.any(offset => offset % @length == night % @length)
 }
 
-fn hash_number(key: Int, seed: u64) -> u64 { u64.wrap(key) ^ seed }
-
 // Lasts from the first night to this one, and lowers their rate to about 1%. It stops when that has
 // just made room for the remaining nights.
 fn flood(edit tracker: Tracker<Int>, night: Int, last_night: Int) {
@@ -33,7 +32,7 @@ fn flood(edit tracker: Tracker<Int>, night: Int, last_night: Int) {
 
 // Returns the fault's finding, and the number of nights on which it really came.
 fn watch(schedule: Schedule, onset: Int, flood_night: Int, seed: u64) -> (Finding<Int>, Int) {
-  var tracker = Tracker<Int>.new(hash_number(_, seed), Settings { window: nights, capacity })
+  var tracker = Tracker<Int>.new(seeded_number(_, seed), Settings { window: nights, capacity })
   var truth = 0
   for night in 0..nights {
     tracker.advance(night)

@@ -2,6 +2,7 @@
 // is made. No key comes twice, so each finding is one sample.
 import quiet { Settings, Tracker }
 import ./draws { draw }
+import /test/helpers/hashes { seeded_number }
 
 type Window = Int where 1 <= it <= 6
 type Capacity = Int where 1 <= it <= 60
@@ -10,8 +11,6 @@ type Few = Int where 0 <= it <= 8
 type Night = calm(Few) | busy(Few) | flood
 
 data Setup { window: Window, capacity: Capacity, rate: Quarters, seed: u64 }
-
-fn hash_number(key: Int, seed: u64) -> u64 { u64.wrap(key) ^ seed }
 
 fn keys_of(night: Night, period: Int) -> List<Int> {
   count = match night {
@@ -27,7 +26,7 @@ fn expect_shares(setup: Setup, nights: [Night]) {
   Setup { window, capacity, rate: quarters, seed } = setup
   rate = F64(quarters) / 4.0
   share = capacity / (2 * window)
-  var tracker = Tracker<Int>.new(hash_number(_, seed), Settings { window, capacity, rate })
+  var tracker = Tracker<Int>.new(seeded_number(_, seed), Settings { window, capacity, rate })
   for now, night in nights {
     tracker.advance(now)
     for key in keys_of(night, now) { tracker.observe(key, now) }
@@ -35,7 +34,7 @@ fn expect_shares(setup: Setup, nights: [Night]) {
     for stretch in report.stretches {
       for period in stretch.periods.first..=stretch.periods.last {
         keys = keys_of(nights[period], period)
-        wanted = keys.count(key => draw(hash_number(key, seed), period) < rate)
+        wanted = keys.count(key => draw(seeded_number(key, seed), period) < rate)
         kept = report.findings.count(finding => finding.last_seen == period)
         expect kept >= min(wanted, share)
         expect wanted > share or stretch.rate == rate

@@ -1,14 +1,13 @@
 // Checks what the report says about chance against what happens to thousands of keys. The hash is
 // as weak as can be, and nothing is random, so each run gives the same numbers.
 import quiet { Finding, Report, Settings, Tracker }
+import /test/helpers/hashes { own_number }
 
 const nights = 20
 const keys_of_a_kind = 2000
 
 // Key n is of kind n % 4, and appears on the nights that are multiples of its kind's interval.
 const intervals = [1, 2, 5, 20]
-
-fn own_number(key: Int) -> u64 { u64(key) }
 
 fn watch(settings: Settings) -> Report<Int> {
   var tracker = Tracker<Int>.new(own_number, settings)

@@ -1,8 +1,7 @@
 // Gives the tracker periods that are far ahead, as a corrupt date would.
 import quiet { Late, Periods, Settings, TooFarAhead, Tracker }
-import xxh
-
-fn hash_text(key: Str) -> u64 { xxh.xxh64(key) }
+import /test/helpers/hashes { hash_text }
+import ./helpers { counts }
 
 fn with_longest_step(longest_step: Int) -> Tracker<Text> {
   Tracker<Text>.new(hash_text, Settings { window: 30, longest_step })
@@ -15,7 +14,7 @@ test "one corrupt date doesn't destroy a month" {
   tracker.observe("A", 31)
   report = tracker.report(10)
   expect report.periods == Periods { first: 2, last: 31 }
-  expect report.findings.map(finding => (finding.key, finding.guaranteed)) == [("A", 30)]
+  expect counts(tracker) == [("A", 30)]
 
   expect tracker.observe("B", 39) fails TooFarAhead { period: 39, current: 31 }
   tracker.observe("B", 38)

@@ -2,8 +2,7 @@
 // of 1 and at capacities of 100 or more. Nothing is random, so each run gives the same numbers.
 import quiet { Report, Settings, Tracker }
 import random
-
-fn own_number(key: Int) -> u64 { u64(key) }
+import /test/helpers/hashes { own_number }
 
 // One-off keys or watched ones in the current period, a few steady keys in each later period up to
 // the given one, a number of periods passing, or a save and a restore.
