@@ -1,24 +1,8 @@
 // Tells a tracker to forget a fault that has been mended.
-import codec
 import quiet { Finding, Late, Periods, Report, Settings, Tracker }
 import /test/helpers/hashes { hash_text, own_number }
 import ./helpers { counts, month, restored_texts }
-
-fn three_weeks() -> Tracker<Text> {
-  var tracker = Tracker<Text>.new(hash_text, month)
-  for night in 1..=21 {
-    if night <= 20 { tracker.observe("backup failed", night) }
-    if night % 7 == 0 { tracker.observe("disk full", night) }
-  }
-
-  tracker
-}
-
-fn mended() -> Tracker<Text> {
-  var tracker = three_weeks()
-  expect tracker.forget("backup failed")
-  tracker
-}
+import ./trackers { mended, three_weeks }
 
 // A finding with nothing estimated, as all are at a rate of 1.
 fn exact(key: Text, guaranteed: Int, since: Int, last_seen: Int, absence: Int) -> Finding<Text> {
@@ -143,30 +127,6 @@ test "a forgotten key stays forgotten, whatever the settings" {
   expect plain.findings[0].key == "backup failed"
   expect tracker.report(10) == Report { ..plain, findings: plain.findings[1..] }
   expect not tracker.forget("backup failed")
-}
-
-// The last version that couldn't forget made this of `three_weeks`.
-const older_save = """
-  /3F1aWV0AYmqCo4OrxbkMt+TuZWRpSXW5O6CwJDrsgBAgsCQ+LsBFRge4gAAAAAAAPA/oQLAkPi7ARVgGqCGAWCiBclceaCa
-  rwy4FLkUTk1iYWNrdXAgZmFpbGVktAQ2Zxtr7XfN3gAAHtDxAWc6FQsBAQAe9lL1gUQQBgICAB5Q2S2gonIGAwMAHreeEEvH
-  VA4EBAAeWPc3B7YxFwUFAB6XKVvWu6QaBgYAHt/6Gl5zthgHBwAeQBXKuw2ADQgIAB65lGp0klILCQkAHnC37JCKXhMKCgAe
-  Vgk7M9I4CAsLAB5UcdgoykUHDAwAHnEOFr/8Wh8NDQAeVqvBQSbCFg4OAB4YjpXnmQALDw8AHuhveMQoRhAQEAAeuCyw2cw8
-  EhERAB7NQ2UDIFUJEhIAHiB9mHQpxhoTEwAe/oEOGZhxDhQUH61yZXb2p5jEA0pJZGlzayBmdWxsowQ2Zxtr7XfN3gAGHhw5
-  Q4vgyxgHAQYeDidTP5xWFg4CAB4FD0XkXGYTFRUf0SUqD+Tivril3TPcQ6hXWA==
-  """
-
-fn older_bytes() -> List<u8> {
-  codec.from_base64(older_save.replace("\n", "")) else panic("it's base64")
-}
-
-test "a key in an older version's save can be forgotten" {
-  var tracker = restored_texts(older_bytes(), month)
-  expect counts(tracker, 1) == [("backup failed", 20)]
-  expect tracker.forget("backup failed") and tracker.report(10) == mended().report(10)
-}
-
-test "a tracker that forgets nothing saves the bytes that it used to" {
-  expect three_weeks().save() == older_bytes()
 }
 
 test "a save is in format 2 until its forgotten keys have been dropped" {
