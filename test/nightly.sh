@@ -30,6 +30,27 @@ expect "$(echo "backup failed" | ./nightly errors.quiet 31)" "backup failed: at 
 rm errors.quiet
 expect "$(echo "backup failed" | ./nightly errors.quiet 20000)" "backup failed: at least 1 of the nights"
 
+# Each line is an error as it stands, even if it's blank or starts with its date. The first night's
+# comes last, since it has been absent for longest.
+rm errors.quiet
+for night in 1 2 3; do
+  printf '\n2027-01-0%s backup failed\n' $night | ./nightly errors.quiet $night > out
+done
+
+expect "$(cat out)" ": at least 3 of the nights
+2027-01-02 backup failed: at least 1 of the nights
+2027-01-03 backup failed: at least 1 of the nights
+2027-01-01 backup failed: at least 1 of the nights"
+
+# With the wrong arguments, it prints its usage and makes no file.
+mkdir empty
+for arguments in "" "soon" "1 more"; do
+  status=0
+  ./nightly empty/errors.quiet $arguments < /dev/null > out 2> log || status=$?
+  expect "$status $(cat log)" "2 usage: nightly FILE NIGHT < errors.log"
+  expect "$(cat out; ls -A empty)" ""
+done
+
 # Whatever the two nights, and even with no input, a run never drops the saved night's errors.
 largest=9223372036854775807
 nights="-$largest -30 -29 -1 0 1 29 30 $((largest - 30)) $((largest - 29)) $largest"

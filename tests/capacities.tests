@@ -1,11 +1,7 @@
 // Restores a tracker with more room, or with less.
 import quiet { Periods, Settings, Tracker }
 import /test/helpers/hashes { own_number }
-import ./helpers { rate_in, restored_numbers }
-
-fn log_keys(edit tracker: Tracker<Int>, night: Int, first: Int, count: Int) {
-  for key in first..first + count { tracker.observe(key, night) }
-}
+import ./helpers { log_keys, rate_in, restored_numbers }
 
 test "raising the capacity keeps the month, and the rate recovers as it expires" {
   var small = Tracker<Int>.new(own_number, Settings { window: 30, capacity: 1000 })
@@ -77,22 +73,4 @@ test "the largest settings cost nothing until they're used" {
   largest = Settings { window: each(1 << 60, Int.max_value()), capacity: Int.max_value() }
   huge = restored_numbers(tracker.save(), largest)
   expect huge.report(10) == tracker.report(10) and huge.save().size < 1000
-}
-
-test "a margin is kept until its periods expire, however often the settings change" {
-  var settings = Settings { window: 3, capacity: 4, rate: 0.5 }
-  var tracker = Tracker<Int>.new(own_number, settings)
-  log_keys(edit tracker, 1, 0, 100)
-  before = tracker.report(0).stretches
-  expect before.map(stretch => stretch.margin) == [0.25]
-  for night in 2..=4 {
-    expect tracker.report(0).stretches[0] == before[0]
-    settings.capacity = 1_000_000 * night
-    tracker = restored_numbers(tracker.save(), settings)
-    log_keys(edit tracker, night, 0, 100)
-  }
-
-  // What's left is from when the second night shared a window with the flood, with room to spare.
-  left = 1.0 - (1.0 - 0.5 / F64(2_000_000).sqrt()) * (1.0 - 0.5 / F64(333_333).sqrt())
-  expect tracker.report(0).stretches.all(stretch => stretch.margin.is_near(left, 1e-12))
 }

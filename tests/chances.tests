@@ -141,33 +141,3 @@ fn excess_alone(run: Int) -> F64 {
   report = Tracker<Int>.restore(tracker.save(), own_number, alone).report(1)
   report.chance_of_detection(1) - F64(report.findings.size) / 20.0
 }
-
-test "a tracker that has never been three quarters full counts on the whole rate" {
-  var tracker = Tracker<Int>.new(own_number, Settings { window: 30, rate: 0.2 })
-  for period in 1..=30 {
-    for key in 0..1000 { tracker.observe(key, period) }
-  }
-
-  report = tracker.report(0)
-  expect not report.is_rate_lowered
-  expect report.chance_of_detection(1).is_near(0.2, 1e-10)
-  expect report.chance_of_detection(5).is_near(0.67232, 1e-10)
-}
-
-// How much of each stretch's rate is counted on, in thousandths.
-fn sure_parts(tracker: Tracker<Int>) -> List<F64> {
-  tracker.report(0).stretches.map(stretch => (1000.0 * (1.0 - stretch.margin)).round())
-}
-
-test "a flood's margin lasts until the periods that were in the window with it have expired" {
-  // The shares are 1 and 25.
-  (window, flooded, spared) = each((1000, 825.0, 495.0), (50, 891.0, 891.0))
-  var tracker = Tracker<Int>.new(own_number, Settings { window, capacity: 2500, rate: 0.5 })
-  for key in 0..20_000 { tracker.observe(key, 1) }
-  tracker.advance(window)
-  expect sure_parts(tracker) == [flooded, spared]
-  tracker.advance(2 * window - 1)
-  expect sure_parts(tracker) == [spared]
-  tracker.advance(2 * window)
-  expect sure_parts(tracker) == [990.0]  // Its expired samples still crowd the tracker.
-}

@@ -58,6 +58,15 @@ test "a repeat doesn't bring back a key that was forgotten in the same period" {
   expect tracker.report(10).findings[1] == exact("disk full", 1, 22, 22, 0)
 }
 
+test "a forgotten key that comes back keeps its place among ties" {
+  var tracker = Tracker<Int>.new(own_number, month)
+  tracker.observe(1, 1)
+  expect tracker.forget(1)
+  for key in [2, 1] { tracker.observe(key, 2) }
+  expect counts(tracker) == [(1, 1), (2, 1)]
+  expect tracker.report(10).findings.all(finding => finding.followed_since == 2)
+}
+
 test "forgetting mended faults lets a new one into the top ten" {
   var tracker = Tracker<Text>.new(hash_text, month)
   for night in 1..=30 {

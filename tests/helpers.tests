@@ -5,6 +5,10 @@ import /test/helpers/hashes { hash_text, seeded_number }
 
 pub const month = Settings { window: 30 }
 
+pub fn log_keys(edit tracker: Tracker<Int>, night: Int, first: Int, count: Int) {
+  for key in first..first + count { tracker.observe(key, night) }
+}
+
 // Each listed key, with its guaranteed count.
 pub fn counts<K: Key + Copy + Owned>(tracker: Tracker<K>, top: Size = 100) -> List<(K, Int)> {
   tracker.report(top).findings.map(finding => (finding.key, finding.guaranteed))

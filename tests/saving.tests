@@ -82,6 +82,22 @@ test "a hash function that differs for one saved key is refused" {
   expect Tracker<Text>.restore(last_save(), other_hash(_, "another"), month).sample_count == 47
 }
 
+test "any hash function is accepted until a key has been saved" {
+  var empty = Tracker<Int>.new(own_number, month)
+  empty.advance(5)
+  var tracker = restored_numbers(empty.save(), month, seed: 1)
+  expect tracker.observe(7, 4) fails Late { period: 4, current: 5 }
+  tracker.observe(7, 6)
+  expect restored_numbers(tracker.save(), month) fails :different_hash
+}
+
+test "a save grows with the gaps between periods, as well as with its samples" {
+  set_time_limit(120s)
+  var tracker = Tracker<Int>.new(own_number, Settings { window: 1_000_000, capacity: 100 })
+  for key in 0..500_000 { tracker.observe(key, 2 * key) }
+  expect tracker.sample_count == 98 and tracker.save().size == 3_937_832
+}
+
 test "another rate is refused, even if the hash function differs too" {
   halved = Settings { ..month, rate: 0.5 }
   odd_one = each("another", "disk full")

@@ -1,6 +1,6 @@
 // Gives the tracker periods that are far ahead, as a corrupt date would.
 import quiet { Late, Periods, Settings, TooFarAhead, Tracker }
-import /test/helpers/hashes { hash_text }
+import /test/helpers/hashes { hash_text, own_number }
 import ./helpers { counts }
 
 fn with_longest_step(longest_step: Int) -> Tracker<Text> {
@@ -21,6 +21,21 @@ test "one corrupt date doesn't destroy a month" {
   expect tracker.observe("B", 37) fails Late { period: 37, current: 38 }
   tracker.advance(30_000)
   expect tracker.report(10).findings.is_empty()
+}
+
+test "a corrupt date within the longest step costs the nights that it skipped" {
+  var tracker = Tracker<Int>.new(own_number, Settings { window: 30, longest_step: 7 })
+  for night in 1..=30 { tracker.observe(1, night) }
+  tracker.observe(2, 37)
+  for night in 31..=36 {
+    expect (tracker.observe(1, night) fails Late(late))
+      and late == Late { period: night, current: 37 }
+  }
+
+  tracker.observe(1, 37)
+  finding = tracker.report(1).findings[0]
+  expect (finding.key, finding.guaranteed) == (1, 24)
+  expect finding.followed_since == 8 and finding.longest_absence == 6
 }
 
 test "with a longest step of 0, only advancing starts a period" {
