@@ -1,7 +1,7 @@
 #!/bin/sh
-# Runs helpers/chances.stet, which would take over a minute if it weren't optimized.
+# Runs optimized/chances.stet, which would take over a minute if it weren't optimized.
 set -eu
 work=$(mktemp -d)
 trap 'rm -rf "$work"' EXIT
-stet build test/helpers/chances.stet -o "$work/chances"
+stet build test/optimized/chances.stet -o "$work/chances"
 "$work/chances"

@@ -1,34 +1,29 @@
-// Compares the stated chance of detection with the share of keys that's really found, on average
-// over many streams. Nothing is random, so each run gives the same numbers.
+// Checks the stated chance of detection on short streams, most of them in tiny trackers.
+// test/chances.sh has the streams that take too long unless they're optimized.
 import quiet { Settings, Tracker }
+import /test/helpers/detection { Means, Outcome, Watched, measure }
 import /test/helpers/hashes { own_number }
+import ./helpers { log_keys, restored_numbers }
 
-// Gives each tracker keys of its own in one period. Returns the mean stated chance and share found.
-fn means(capacity: Int, keys: Int, trackers: Int) -> (F64, F64) {
-  var stated = 0.0, found = 0
-  for run in 0..trackers {
-    var tracker = Tracker<Int>.new(own_number, Settings { window: 1, capacity })
-    for key in run * keys..(run + 1) * keys { tracker.observe(key, 1) }
-    report = tracker.report(keys)
-    stated += report.chance_of_detection(1)
-    found += report.findings.size
-  }
-
-  (stated / F64(trackers), F64(found) / F64(trackers * keys))
+// Each run has this many keys of its own, in one period.
+fn one_period(capacity: Int, keys: Int, run: Int) -> Outcome {
+  var tracker = Tracker<Int>.new(own_number, Settings { window: 1, capacity })
+  log_keys(edit tracker, 1, run * keys, keys)
+  Watched { first: run * keys, count: keys, appearances: 1 }.outcome(tracker)
 }
 
 test "a tracker with room for one key in 100 states no more than that chance" {
-  (stated, found) = means(1, 100, 5000)
+  Means { stated, found, .. } = measure(5000, run => one_period(1, 100, run))
   expect found == 0.01 and stated <= 0.0105
 }
 
 test "a capacity of 20 doesn't overstate the chance" {
-  (stated, found) = means(20, 200, 5000)
+  Means { stated, found, .. } = measure(5000, run => one_period(20, 200, run))
   expect stated <= 1.01 * found
 }
 
 test "a capacity of 1,000 states the chance to within 2%" {
-  (stated, found) = means(1000, 10_000, 200)
+  Means { stated, found, .. } = measure(200, run => one_period(1000, 10_000, run))
   expect (stated / found).is_near(1.0, 0.02)
 }
 
@@ -44,7 +39,7 @@ table Rate | value: F64 {
 }
 
 // The same few keys come in every period, for two windows. One period may have a flood of others.
-data Stream { window: Window, capacity: Capacity, rate: Rate, keys: Keys, flood: Flood }
+data SteadyStream { window: Window, capacity: Capacity, rate: Rate, keys: Keys, flood: Flood }
 
 // The tracker is then restored with these settings, and the few keys come for `later` more periods.
 type Later = Int where 0 <= it <= 2
@@ -53,9 +48,8 @@ data Change { window: Window, capacity: Capacity, later: Later = 0 }
 const runs = 1000
 const flood_size = 40
 
-// Returns the stated chance for one of the few keys, less the share of them that was found.
-fn excess(stream: Stream, change: Change?, run: Int) -> F64 {
-  Stream { window, capacity, rate, keys, flood } = stream
+fn SteadyStream.play(self, change: Change?, run: Int) -> Outcome {
+  SteadyStream { window, capacity, rate, keys, flood } = self
   var tracker = Tracker<Int>.new(own_number, Settings { window, capacity, rate: rate.value })
   first = 100 * run
   for period in 1..=2 * window {
@@ -65,79 +59,68 @@ fn excess(stream: Stream, change: Change?, run: Int) -> F64 {
       :newest => period == 2 * window
     }
 
-    for n in 0..keys + if is_flooded { flood_size } else { 0 } {
-      tracker.observe(first + n, period)
-    }
+    log_keys(edit tracker, period, first, keys + if is_flooded { flood_size } else { 0 })
   }
 
   if change is some(new) {
     settings = Settings { window: new.window, capacity: new.capacity, rate: rate.value }
-    tracker = Tracker<Int>.restore(tracker.save(), own_number, settings)
-    for period in 1..=new.later {
-      for n in 0..keys { tracker.observe(first + n, 2 * window + period) }
-    }
+    tracker = restored_numbers(tracker.save(), settings)
+    for period in 1..=new.later { log_keys(edit tracker, 2 * window + period, first, keys) }
   }
 
-  report = tracker.report(100)
-  found = report.findings.count(finding => finding.key < first + keys)
-  report.chance_of_detection(report.periods?.count() else 0) - F64(found) / F64(keys)
+  appearances = tracker.report(0).periods?.count() else 0
+  Watched { first, count: keys, appearances }.outcome(tracker)
 }
 
-fn expect_no_overstatement(stream: Stream, change: Change? = none) {
-  expect_no_excess(run => excess(stream, change, run))
+fn expect_no_overstatement(stream: SteadyStream, change: Change? = none) {
+  expect_no_excess(measure(runs, run => stream.play(change, run)))
 }
 
-fn expect_no_excess(excess_in: fn(Int) -> F64) {
-  var sum = 0.0, squares = 0.0
-  for run in 0..runs {
-    each = excess_in(run)
-    sum += each
-    squares += each * each
-  }
-
-  // This allows four standard errors, and one run that happened to go the other way.
-  expect sum <= 4.0 * (squares - sum * sum / F64(runs) + 1.0).sqrt()
+// This allows four standard errors, and one run that happened to go the other way.
+fn expect_no_excess(means: Means) {
+  expect means.stated - means.found <= 4.0 * means.error.hypot(1.0 / F64(runs))
 }
 
-test "the chance isn't overstated, at any capacity or rate and wherever a flood is" (
-  stream: Stream,
+test "keys that come in every period aren't promised too much, wherever a flood is" (
+  stream: SteadyStream,
 ) {
   set_time_limit(120s)
   expect_no_overstatement(stream)
 }
 
 test "below a rate of 1, a tracker that missed every key doesn't promise too much" {
-  expect_no_overstatement(Stream { window: 1, capacity: 1, rate: :fifth, keys: 6, flood: :nowhere })
+  stream = SteadyStream { window: 1, capacity: 1, rate: :fifth, keys: 6, flood: :nowhere }
+  expect_no_overstatement(stream)
 }
 
 test "below a rate of 1, periods that a flood spared don't promise too much" {
   capacity = each(2, 8)  // The shares are 0 and 1.
-  expect_no_overstatement(Stream { window: 4, capacity, rate: :fifth, keys: 4, flood: :newest })
+  stream = SteadyStream { window: 4, capacity, rate: :fifth, keys: 4, flood: :newest }
+  expect_no_overstatement(stream)
 }
 
-test "the chance isn't overstated after a change of settings" (stream: Stream, change: Change) {
+test "keys that come in every period aren't promised too much after a change of settings" (
+  stream: SteadyStream,
+  change: Change,
+) {
   set_time_limit(120s)
   expect_no_overstatement(stream, change)
 }
 
 test "more room doesn't make a tracker surer of the periods that it sampled with less" {
   (window, capacity) = each((1, 1), (4, 2), (4, 8))
-  stream = Stream { window, capacity, rate: :fifth, keys: 4, flood: each(:nowhere, :newest) }
+  stream = SteadyStream { window, capacity, rate: :fifth, keys: 4, flood: each(:nowhere, :newest) }
   expect_no_overstatement(stream, Change { window, capacity: 16 })
 }
 
 test "at a rate of 1, a lowered period that's left on its own doesn't promise too much" {
-  expect_no_excess(run => excess_alone(run) catch e { panic("{e}") })
+  expect_no_excess(measure(runs, left_alone))
 }
 
 // Three periods have about a sample each, and then only the last is kept, with room for one.
-fn excess_alone(run: Int) -> F64 {
+fn left_alone(run: Int) -> Outcome {
   var tracker = Tracker<Int>.new(own_number, Settings { window: 8, capacity: 4 })
-  for period in 1..=3 {
-    for n in 0..20 { tracker.observe(100 * run + n, period) }
-  }
-
-  alone = Settings { window: 1, capacity: 1 }
-  report = Tracker<Int>.restore(tracker.save(), own_number, alone).report(1)
-  report.chance_of_detection(1) - F64(report.findings.size) / 20.0
+  for period in 1..=3 { log_keys(edit tracker, period, 100 * run, 20) }
+  alone = restored_numbers(tracker.save(), Settings { window: 1, capacity: 1 })
+  Watched { first: 100 * run, count: 20, appearances: 1 }.outcome(alone)
 }

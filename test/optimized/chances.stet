@@ -1,18 +1,19 @@
-// Compares the stated chance of detection with the share of keys that's really found, below a rate
-// of 1 and at capacities of 100 or more. Nothing is random, so each run gives the same numbers.
+// Checks the stated chance of detection below a rate of 1, at capacities of 100 or more.
+// test/chances.sh builds and runs this.
 import quiet { Report, Settings, Tracker }
 import random
+import /test/helpers/detection { Means, Watched, measure }
 import /test/helpers/hashes { own_number }
 
 // One-off keys or watched ones in the current period, a few steady keys in each later period up to
 // the given one, a number of periods passing, or a save and a restore.
 type Step = others(Int) | watched(Int) | trickle(Int, Int) | wait(Int) | restart(Settings)
 
+// A tracker's settings, and all that then happens to it.
 data Stream { settings: Settings, steps: List<Step> }
 
-// Each run has keys of its own, and starts in period 1. Returns the share of the watched keys that
-// was found, and the report.
-fn Stream.play(self, run: Int) -> (F64, Report<Int>) {
+// Each run has keys of its own, and starts in period 1.
+fn Stream.play(self, run: Int) -> (Watched, Tracker<Int>) {
   var tracker = Tracker<Int>.new(own_number, @settings)
   first = run * 100_000_000
   steady = first + 1_000_000
@@ -39,27 +40,18 @@ fn Stream.play(self, run: Int) -> (F64, Report<Int>) {
     }
   }
 
-  report = tracker.report(1_000_000)
-  (F64(report.findings.count(finding => finding.key < steady)) / F64(watched), report)
+  appearances = @steps.count(step => step is :watched(_))
+  (Watched { first, count: watched, appearances }, tracker)
 }
-
-// The means over many runs, and the standard error of their difference.
-data Means { stated: F64, found: F64, error: F64 }
 
 fn Stream.means(self, runs: Int) -> Means {
-  var stated = 0.0, found = 0.0, squares = 0.0
-  for run in 0..runs {
-    (share, report) = @play(run)
-    chance = report.chance_of_detection(@steps.count(step => step is :watched(_)))
-    stated += chance
-    found += share
-    squares += (chance - share).powi(2)
-  }
-
-  n = F64(runs)
-  error = (squares - (stated - found).powi(2) / n).abs().sqrt() / n
-  Means { stated: stated / n, found: found / n, error }
+  measure(runs, run => {
+    (watched, tracker) = @play(run)
+    watched.outcome(tracker)
+  })
 }
+
+fn Stream.report(self, run: Int) -> Report<Int> { @play(run).1.report(1_000_000) }
 
 fn is_fair(name: Str, stream: Stream, share: F64) -> Bool {
   Means { stated, found, error } = stream.means(5000)
@@ -73,7 +65,7 @@ fn is_fair_once_a_flood_has_expired() -> Bool {
   var restarted = copy stream
   restarted.steps.insert(3, :restart(settings))
   is_fair("an expired flood", stream, 0.3)
-    and every run in 0..5000 { restarted.play(run) == stream.play(run) }
+    and every run in 0..5000 { restarted.report(run) == stream.report(run) }
 }
 
 fn is_fair_after_a_milder_flood() -> Bool {
