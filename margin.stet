@@ -5,9 +5,9 @@
 // since one more sample would have had it thinned. Those keys had less of a chance than it says.
 // How much less depends on the rates of the periods that it was competing with, and that stays so
 // after they've expired.
+import ./period_rates { Span }
 import ./report { Periods, Stretch }
 import ./sampling { Threshold, priority_count, rate_of }
-import ./sampler { Span }
 
 // How near a tracker is to its limits.
 pub data Load { capacity: Int where it >= 1, share: Int where it >= 0, is_crowded: Bool }

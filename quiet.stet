@@ -10,15 +10,15 @@ pub module
 // No stream of keys and periods can make the tracker panic.
 must only panic explicitly
 
-part saving
+part tracker/save_and_restore
 
 import bytes { Bytes }
 import ./cuts { Cuts }
 import ./estimate { Blind }
 import ./history { Sighting, appearances, is_exact, knows_absences, with_sighting }
 import ./margin { Carried, Load, Margins }
+import ./period_rates { Sampler }
 import ./report
-import ./sampler { Sampler }
 import ./sampling { Priority, priority_count, priority_of }
 import ./saves { Contents, Save, SavedTrail }
 import ./shares
@@ -26,6 +26,8 @@ import ./sieve { Area, Pick, Sieve, below, ties }
 import ./thinning
 import ./trail { Sample, Trail }
 
+// A user's saved/ folder can record which file declares each of these. Moving one, or renaming its
+// file, would stop their release until they ran `stet accept`.
 pub type Finding<K> = report.Finding<K>
 pub type Periods = report.Periods
 pub type Rate = sampling.Rate
@@ -131,7 +133,8 @@ pub type Tracker<K: Key + Copy + Owned> {
     every key, trail in @trails { knows_absences(trail, key, @seen) }
   }
 
-  // Only `forget` forgets, and it takes all of a key's sightings so far. Only held keys are marked.
+  // Only `forget` forgets, and it takes all of a key's sightings so far. Only a key that's still
+  // held is in `forgotten_until`.
   claim history.is_earliest_part(@forgotten, @seen)
   claim every key, until in @forgotten_until {
     @trails.get(key) is some(trail) and until <= trail.last_seen
@@ -197,7 +200,8 @@ pub type Tracker<K: Key + Copy + Owned> {
     if @periods is some(window) { not (old self).is_too_far(window.last) }
   }
 
-  // The samples are always the ones that the rates call for. A new tracker starts out that way.
+  // The samples are always the ones that the rates call for, and none that was forgotten counts
+  // again. A new tracker starts out that way.
   claim every pub method {
     if (old self).is_faithful() { @is_faithful() }
   }
@@ -359,7 +363,7 @@ fn Tracker.make_room(edit self, window: Periods) {
 
   claim if @has_history and (old self).lacks_no_sample(window) { @lacks_no_sample(window) }
   claim if @has_history and (old self).has_no_stray_sample(window) { @has_no_stray_sample(window) }
-  claim if (old self).is_faithful() { @lacks_no_mark(window) }
+  claim if (old self).is_faithful() { @knows_what_it_forgot(window) }
   claim identical(self, Tracker {
     ..old self,
     sampler: @sampler,
@@ -750,14 +754,15 @@ spec fn Tracker.is_first_sample(self, key: K, period: Int) -> Bool {
   }
 }
 
-// Within the window, the samples are just the chosen sightings. This would be a claim of the type,
-// but such a claim can't call the user's hash, which isn't known to return.
+// The tracker has its whole history, and agrees with it throughout the window: its samples are just
+// the chosen sightings, and it knows which of those were forgotten. This would be a claim of the
+// type, but such a claim can't call the user's hash, which isn't known to return.
 pub spec fn Tracker.is_faithful(self) -> Bool {
   window = @periods else return @has_history
   @has_history
     and @lacks_no_sample(window)
     and @has_no_stray_sample(window)
-    and @lacks_no_mark(window)
+    and @knows_what_it_forgot(window)
 }
 
 spec fn Tracker.lacks_no_sample(self, window: Periods) -> Bool {
@@ -770,7 +775,7 @@ spec fn Tracker.lacks_no_sample(self, window: Periods) -> Bool {
 }
 
 // The tracker knows of each forgotten sighting that it still holds as a sample.
-spec fn Tracker.lacks_no_mark(self, window: Periods) -> Bool {
+spec fn Tracker.knows_what_it_forgot(self, window: Periods) -> Bool {
   every sighting in @forgotten {
     if sighting.period >= window.first and @is_chosen(sighting.key, sighting.period) {
       @forgotten_until.get(sighting.key) is some(until) and sighting.period <= until

@@ -1,8 +1,9 @@
-// Turns what a tracker holds into bytes, and back.
+// The format of a save: how what a tracker holds is turned into bytes, and back.
 //
-// A save is a mark, a byte for the format's number, a body in Stet's binary format, and a CRC-64 of
-// all that. The body is a `Save` in format 1, and `Contents` in format 2. Users keep these, so a
-// change to either or to a type in it needs a new number, and the old ones still have to be read.
+// A save is the magic bytes, a byte for the format's number, a body in Stet's binary format, and a
+// CRC-64 of all that. The body is a `Save` in format 1, and `Contents` in format 2. Users keep
+// these, so a change to either or to a type in it needs a new number, and the old ones still have
+// to be read.
 import bytes { Bytes }
 import crc
 import ./cuts { Cut }
@@ -13,8 +14,8 @@ import ./sieve { PerPeriod }
 import ./trail { Sample, Trail }
 
 // No text starts like this, so none is taken for a save in some other format.
-const mark: [u8] = [0xff, 'q', 'u', 'i', 'e', 't']
-const header_size = mark.size + 1
+const magic_bytes: [u8] = [0xff, 'q', 'u', 'i', 'e', 't']
+const header_size = magic_bytes.size + 1
 const checksum_size = 8
 
 pub data Contents is Bytes {
@@ -73,7 +74,7 @@ pub fn encode(contents: Contents) -> List<u8> {
 
   format = contents.format()
   body = if format == 1 { bytes.encode(contents.save) } else { bytes.encode(contents) }
-  var out = concat([mark, [format], body])
+  var out = concat([magic_bytes, [format], body])
   out.put_le64(crc.crc64(0, out))
   out
 }
@@ -84,8 +85,8 @@ pub fn decode(saved: [u8]) -> Contents fails RestoreError {
     if spells(saved, contents) { succeeds and identical(result, contents) }
   }
 
-  if saved.size < header_size or not saved.starts_with(mark) { fail :damaged }
-  format = saved[mark.size]
+  if saved.size < header_size or not saved.starts_with(magic_bytes) { fail :damaged }
+  format = saved[magic_bytes.size]
   if format is not 1..=2 { fail :unknown_format(format) }
 
   end = saved.size - checksum_size
@@ -106,8 +107,8 @@ pub spec fn spells(saved: [u8], contents: Contents) -> Bool {
 
   end = saved.size - checksum_size
   end >= header_size
-    and saved[..mark.size] == mark
-    and saved[mark.size] == contents.format()
+    and saved[..magic_bytes.size] == magic_bytes
+    and saved[magic_bytes.size] == contents.format()
     and if contents.format() == 1 {
       bytes.spells(saved[header_size..end], contents.save)
     } else {

@@ -36,7 +36,7 @@ test "a changed byte is damage, unless it makes the format's number an unknown o
     for flipped in 1..256 {
       var changed = copy saved
       changed[at] ^= u8(flipped)
-      is_unknown = at == mark.size and changed[at] is not 1..=2
+      is_unknown = at == magic_bytes.size and changed[at] is not 1..=2
       expected: RestoreError = if is_unknown { :unknown_format(changed[at]) } else { :damaged }
       expect (decode(changed) fails e) and e == expected
     }
@@ -44,7 +44,7 @@ test "a changed byte is damage, unless it makes the format's number an unknown o
 }
 
 test "a later format is unknown, whatever follows its number" (rest: List<u8>) {
-  expect decode(concat([mark, [3], rest])) fails :unknown_format(3)
+  expect decode(concat([magic_bytes, [3], rest])) fails :unknown_format(3)
 }
 
 test "no text is a save" (text: Text) {
@@ -52,8 +52,8 @@ test "no text is a save" (text: Text) {
   expect decode("quiet{text}") fails :damaged
 }
 
-test "other bytes are damaged, even with the right mark and checksum" (other: List<u8>) {
-  var sealed = concat([mark, [u8(each(1, 2))], other])
+test "other bytes are damaged, even with the right magic bytes and checksum" (other: List<u8>) {
+  var sealed = concat([magic_bytes, [u8(each(1, 2))], other])
   sealed.put_le64(crc.crc64(0, sealed))
   expect decode(sealed) fails :damaged
 }

@@ -1,7 +1,7 @@
 // Chooses the samples that go when a tracker is full. Each period's share is set aside first, and
 // the rest of the samples compete for the room that's left, so a busy period pays for its crowding.
+import ./period_rates { Sampler }
 import ./report { Periods }
-import ./sampler { Sampler }
 import ./sampling { Priority, Threshold, priority_count, threshold_to_fit }
 import ./sieve { Area, PerPeriod, Pick, Sieve, below, ties }
 

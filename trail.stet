@@ -156,8 +156,8 @@ pub fn Trail.thin(edit self, sieve: Sieve) {
   var kept = List<Sample>()
   for at, sample in @samples {
     // A dropped sample's absence passes to the one before it, so none is forgotten.
-    invariant every mark in kept {
-      longest_from(kept, mark.period) == longest_from(@samples[..at], mark.period)
+    invariant every survivor in kept {
+      longest_from(kept, survivor.period) == longest_from(@samples[..at], survivor.period)
     }
 
     invariant every area: Area {
@@ -165,8 +165,8 @@ pub fn Trail.thin(edit self, sieve: Sieve) {
         <= @samples[..at].count(each => area.has(each.period, each.priority))
     }
 
-    invariant every mark in kept { at > 0 and mark.period <= @samples[at - 1].period }
-    invariant every mark in kept { mark.period <= kept[kept.size - 1].period }
+    invariant every survivor in kept { at > 0 and survivor.period <= @samples[at - 1].period }
+    invariant every survivor in kept { survivor.period <= kept[kept.size - 1].period }
 
     if sample.survives(sieve) {
       kept.push(sample)
@@ -235,7 +235,7 @@ pub spec fn longest_from(samples: [Sample], since: Int) -> Int {
 }
 
 // Two samples are the same but for the absence, which thinning may lengthen.
-pub spec fn is_same_mark(a: Sample, b: Sample) -> Bool {
+pub spec fn is_same_sample(a: Sample, b: Sample) -> Bool {
   a.period == b.period and a.priority == b.priority and a.counted_before == b.counted_before
 }
 
@@ -249,7 +249,7 @@ pub spec fn Trail.is_extended_from(self, before: Trail, period: Int) -> Bool {
     if sample.period == period {
       sample.counted_before == before.counted and longest_from(@samples, period) == 0
     } else {
-      before.samples.any(earlier => is_same_mark(earlier, sample))
+      before.samples.any(earlier => is_same_sample(earlier, sample))
         and longest_from(@samples, sample.period)
           == max(longest_from(before.samples, sample.period), period - before.last_seen - 1)
     }
@@ -261,7 +261,7 @@ pub spec fn Trail.is_thinned_from(self, before: Trail, sieve: Sieve) -> Bool {
   @last_seen == before.last_seen
     and @counted == before.counted
     and @samples.all(sample => sample.survives(sieve))
-    and @samples.all(sample => before.samples.any(earlier => is_same_mark(earlier, sample)))
+    and @samples.all(sample => before.samples.any(earlier => is_same_sample(earlier, sample)))
     and @samples.all(
       sample => longest_from(@samples, sample.period) == longest_from(before.samples, sample.period)
     )

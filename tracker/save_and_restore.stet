@@ -1,4 +1,5 @@
-// Saves a tracker as bytes, and carries on from them.
+// The public calls that save a tracker and carry on from a save, perhaps with other settings.
+// saves.stet has the format of the bytes.
 part of quiet
 
 // Returns the tracker's state, for keys that are Bytes, as whole numbers and text are.
@@ -93,8 +94,8 @@ fn Tracker.of(
   }
 
   save = contents.save
-  marks = contents.forgotten_until
-  if not marks.is_empty() and marks.size != save.trails.size { return none }
+  has_forgotten = not contents.forgotten_until.is_empty()
+  if has_forgotten and contents.forgotten_until.size != save.trails.size { return none }
   sampler = try Sampler.of(save.rate, save.own, try Cuts.of(save.cuts, save.sampled), save.periods)
   if sampler.longest_list() > save.window { return none }
   if save.periods is some(window) and window.count() > save.window { return none }

@@ -1,15 +1,20 @@
-// Knows each period's threshold. A period starts with the one that the user asked for, so the rate
-// recovers as soon as there's room, and can only fall from there.
+// The sampler, which knows each period's rate as a threshold. A period starts with the one that the
+// user asked for, so the rate recovers as soon as there's room, and can only fall from there.
 import ./cuts { Cuts }
 import ./report { Periods, Stretch }
 import ./sampling { Rate, Threshold, priority_count, rate_of, threshold_for }
 import ./sieve { PerPeriod, Sieve }
 
+// A period is held to the lowest of the three thresholds here. Its own and a cut can both apply, if
+// the tracker was restored with another share.
 pub type Sampler {
   pub readonly requested: Threshold,
 
-  // If periods have a share, each has its own threshold. Otherwise they're cut together.
+  // While periods have a share, lowering gives each of them a threshold of its own.
   pub readonly own: PerPeriod = PerPeriod {},
+
+  // With a share of 0, lowering adds a cut to `cuts.steps` instead. But `cuts.sampled` is kept up
+  // whatever the share, since a tracker may later be restored with a share of 0.
   pub readonly cuts: Cuts,
 }
 
@@ -57,7 +62,6 @@ pub fn Sampler.own_threshold(self, period: Int) -> Threshold {
   min(@requested, @own.get(period) else priority_count)
 }
 
-// A period can have both kinds of threshold, if the tracker was restored with another share.
 pub fn Sampler.was_thinned(self, period: Int) -> Bool {
   claim result == (@threshold_in(period) < @requested)
 
