@@ -4,13 +4,21 @@
 // A tracker samples key and period pairs by their hash. Once a key has been sampled, it's followed:
 // every period in which it appears is counted, until its samples have left the window or the caller
 // has it forgotten.
+//
+// This file has the tracker and its public calls: `new`, `advance`, `observe`, `forget` and
+// `report`. The calls that save and restore it are in tracker/save_and_restore.stet.
 
 pub module
 
 // No stream of keys and periods can make the tracker panic.
 must only panic explicitly
 
+part tracker/settings
+part tracker/refusals
+part tracker/recording
+part tracker/findings
 part tracker/save_and_restore
+part tracker/definitions
 
 import bytes { Bytes }
 import ./cuts { Cuts }
@@ -35,62 +43,6 @@ pub type Rates = saves.Rates
 pub type Report<K> = report.Report<K>
 pub type RestoreError = saves.RestoreError
 pub type Stretch = report.Stretch
-
-pub type Positive = Int where it >= 1
-pub type Distance = Int where it >= 0
-
-pub data Settings {
-  // How many periods a report covers, including the current one.
-  window: Positive,
-
-  // The most samples to hold at once. Each is one key and period pair.
-  capacity: Positive = 100_000,
-
-  // The share of key and period pairs to sample, while there's room.
-  rate: Rate = 1.0,
-
-  // The most periods by which a sighting may be ahead of the current one. With none, it may be any.
-  longest_step: Distance? = none,
-}
-
-// How many samples a period keeps, however busy the others are.
-fn Settings.share(self) -> Int {
-  claim result >= 0 and 2 * result * @window <= @capacity < 2 * (result + 1) * @window
-
-  @capacity / 2 / @window
-}
-
-// How many samples a tracker keeps when it has to lower a rate.
-fn Settings.target(self) -> Int { @capacity - @capacity / 4 }
-
-// The window that ends with this period, and starts no earlier than `start`.
-fn Settings.window_until(self, period: Int, start: Int) -> Periods {
-  proved require start <= period
-
-  Periods { first: max(start, @earliest_with(period)), last: period }
-}
-
-// The earliest period that can have been in a window with this one. A window that would reach back
-// past the smallest Int covers every period so far.
-fn Settings.earliest_with(self, period: Int) -> Int { period.saturating_sub(@window - 1) }
-
-// Periods can't go backward, since a late sighting can't be told from a repeat.
-pub data Late { period: Int, current: Int }
-
-Late is Shown {
-  fn text(self) -> Text {
-    "period {@period} is over, and the current one is {@current}"
-  }
-}
-
-// The sighting's period is probably corrupt, and moving there would expire the evidence for good.
-pub data TooFarAhead { period: Int, current: Int }
-
-TooFarAhead is Shown {
-  fn text(self) -> Text {
-    "period {@period} is more than longest_step after the current one, which is {@current}"
-  }
-}
 
 pub type Tracker<K: Key + Copy + Owned> {
   settings: Settings,
@@ -235,12 +187,6 @@ pub fn Tracker.advance(edit self, period: Int) fails Late {
   @periods = @window_at(period)
 }
 
-fn Tracker.window_at(self, period: Int) -> Periods fails Late {
-  periods = @periods else return Periods { first: period, last: period }
-  if period < periods.last { fail Late { period, current: periods.last } }
-  @settings.window_until(period, periods.first)
-}
-
 // Records that the key appeared in this period, which becomes the current one.
 pub fn Tracker.observe(edit self, key: K, period: Int) fails Late | TooFarAhead {
   claim (fails Late) == (old self).is_over(period)
@@ -265,152 +211,6 @@ pub fn Tracker.observe(edit self, key: K, period: Int) fails Late | TooFarAhead 
   prove if (old self).is_faithful() { @is_faithful() }
   is_sampled = @record(key, window)
   if is_sampled and @sample_count > @settings.capacity { @make_room(window) }
-}
-
-// Two periods can be further apart than an Int can say.
-fn Tracker.check_step(self, period: Int) fails TooFarAhead {
-  if @settings.longest_step is some(longest)
-      and @periods is some(window)
-      and i128(period) - i128(window.last) > longest {
-    fail TooFarAhead { period, current: window.last }
-  }
-}
-
-// Counts the sighting if its key is followed, and samples it if it's chosen. Returns whether that
-// added a sample, which may be one too many.
-fn Tracker.record(edit self, key: K, window: Periods) -> Bool {
-  proved require @periods == window
-
-  claim identical(@seen, with_sighting(old @seen, key, window.last))
-  claim identical(self, Tracker {
-    ..old self,
-    seen: @seen,
-    taken: @taken,
-    sampler: @sampler,
-    trails: @trails,
-    sample_count: @sample_count,
-  })
-
-  claim identical(
-    @taken,
-    if result {
-      old @taken + [Pick { period: window.last, priority: priority_of(@hash(key), window.last) }]
-    } else {
-      old @taken
-    },
-  )
-  claim @sample_count == old @sample_count + if result { 1 } else { 0 }
-  claim @sampler.requested == old @sampler.requested
-    and @sampler.has_same_rates(old @sampler, window)
-  claim if result { @sampler.cuts.has_sample(window.last) }
-  claim every area: Area {
-    thinning.count_in(@trails, area) <= thinning.count_in(old @trails, area) + 1
-  }
-
-  claim if @has_history and (old self).lacks_no_sample(window) { @lacks_no_sample(window) }
-  claim if @has_history and (old self).has_no_stray_sample(window) { @has_no_stray_sample(window) }
-  claim if @has_history
-      and (old self).lacks_no_sample(window)
-      and (old @seen).has(Sighting { key, period: window.last }) {
-    identical(self, old self)
-  }
-
-  period = window.last
-  spec before = @seen
-  @seen = proof_only(with_sighting(@seen, key, period))
-  prove if @has_history {
-    every name, trail in @trails { knows_absences(trail, name, @seen) }
-  } by {
-    history.trails_stay_right(@trails, before, key, period)
-  }
-
-  threshold = @sampler.current_threshold(period)
-  if edit @trails.get(key) is some(trail) {
-    if trail.last_seen == period { return false }
-    priority = priority_of(@hash(key), period)
-    spec earlier = trail
-    trail.add(period, if priority < threshold { priority } else { none })
-    prove if (old self).has_history {
-      is_exact(trail, key, with_sighting(before, key, period))
-        and knows_absences(trail, key, with_sighting(before, key, period))
-    } by {
-      history.key_returns(earlier, trail, key, before, period)
-    }
-
-    prove if (old self).has_no_stray_sample(window) {
-      (old self).are_chosen(key, trail.samples, window)
-    }
-
-    if priority >= threshold { return false }
-    @taken = proof_only(@taken + [Pick { period, priority }])
-  } else {
-    // A repeat is turned away here too, since the threshold never rises within a period.
-    priority = priority_of(@hash(key), period)
-    if priority >= threshold { return false }
-    @trails[key] = Trail.new(period, priority)
-    @taken = proof_only(@taken + [Pick { period, priority }])
-  }
-
-  @sampler.note_sample(window)
-  @sample_count += 1
-  true
-}
-
-// Drops the expired samples, and lowers the rate if that's not enough. It visits every sample, so
-// it frees a quarter of the capacity, which keeps the average cost of a sighting constant.
-fn Tracker.make_room(edit self, window: Periods) {
-  proved require @periods == window
-
-  claim if @has_history and (old self).lacks_no_sample(window) { @lacks_no_sample(window) }
-  claim if @has_history and (old self).has_no_stray_sample(window) { @has_no_stray_sample(window) }
-  claim if (old self).is_faithful() { @knows_what_it_forgot(window) }
-  claim identical(self, Tracker {
-    ..old self,
-    sampler: @sampler,
-    trails: @trails,
-    carried: @carried,
-    forgotten_until: @forgotten_until,
-    sample_count: @sample_count,
-  })
-
-  claim @sample_count <= @settings.capacity
-  claim identical(@sampler, old @sampler) or @was_lowered_to_fit(old self, window, 0)
-  claim @spared_shares(old self, window)
-
-  target = @settings.target()
-  live = thinning.live_picks(@trails, window.first)
-  margin.carry(edit @carried, window, @lapsing_margins(window, live.size > target))
-  var sieve = Sieve { window_start: window.first, common: priority_count }
-  if live.size > target {
-    sieve = shares.sieve_to_fit(live, window, @settings.share(), target, @sampler)
-    spec before = @sampler
-    @sampler.lower(window, sieve)
-    prove if @has_history { shares.keeps_shares(@sampler, @taken, window, @least_share) } by {
-      shares.lowering_keeps_shares(
-        before,
-        @sampler,
-        sieve,
-        live,
-        @taken,
-        window,
-        @settings.share(),
-        @least_share,
-      )
-    }
-  }
-
-  // Whether or not a rate was lowered, the samples that survive are those that are still chosen.
-  prove every period in window.first..=window.last {
-    if (old @sampler).cuts.has_sample(period) {
-      @sampler.threshold_in(period)
-        == min((old @sampler).threshold_in(period), sieve.threshold_in(period))
-    } else {
-      @sampler.threshold_in(period) <= (old @sampler).threshold_in(period)
-    }
-  }
-
-  @sample_count = thinning.thin_trails(edit @trails, sieve)
-  @forgotten_until.retain((key, _) => @trails.has(key))
 }
 
 // Takes the key out of the report, and returns whether it was being followed. If it turns up again,
@@ -565,232 +365,4 @@ pub fn Tracker.report(self, top: Size) -> Report<K> {
   }
 
   Report { periods, findings, is_rate_lowered, stretches }
-}
-
-// Returns the window's stretches, and whether any has less than the requested rate.
-fn Tracker.rates(self, window: Periods) -> (List<Stretch>, Bool) {
-  proved require @periods == window
-
-  claim report.divides(result.0, window) and result.0.all(stretch => @sampler.is_rate_of(stretch))
-  claim result.1 == @sampler.is_lowered(window)
-
-  spans = @sampler.spans(window)
-  (
-    margin.with_margins(spans, @sampler.requested, @margins(window), @carried),
-    spans.any(span => span.threshold < @sampler.requested),
-  )
-}
-
-// The margins that the window calls for now.
-fn Tracker.margins(self, window: Periods) -> Margins {
-  lowest = @sampler.lowest_from(@settings.earliest_with(window.first))
-  margin.margins_for(lowest, @sampler.requested, @load())
-}
-
-// The margins that would be lost by making room. The tracker may no longer be crowded, and if it
-// lowers a rate, it forgets its expired cuts. With a share, any lowered rate serves as well as
-// those.
-fn Tracker.lapsing_margins(self, window: Periods, will_lower: Bool) -> Margins {
-  since = @settings.earliest_with(window.first)
-  lowest = if will_lower { @sampler.cuts.lowest_from(since) } else { priority_count }
-  margin.margins_for(lowest, @sampler.requested, @load())
-}
-
-fn Tracker.load(self) -> Load {
-  Load {
-    capacity: @settings.capacity,
-    share: @settings.share(),
-    is_crowded: @sample_count >= @settings.target(),
-  }
-}
-
-// One finding for each followed key, in the order in which they were taken in.
-fn Tracker.findings(self, window: Periods, blinds: [Blind]) -> List<Finding<K>> {
-  proved require @periods == window
-
-  claim result.all_distinct(finding => finding.key)
-  claim every finding in result { finding.guaranteed >= 1 }
-  claim if @has_history {
-    every finding in result { history.is_true(finding, @seen, window) }
-  }
-
-  claim if @is_faithful() {
-    every finding in result { @is_first_sample(finding.key, finding.followed_since) }
-  }
-
-  claim if @is_faithful() {
-    every sighting in @seen {
-      if @is_sampled(sighting.key, sighting.period) {
-        result.any(
-          finding => finding.key == sighting.key
-            and history.does_justice(finding, @seen, sighting.period, window)
-        )
-      }
-    }
-  }
-
-  var findings = List<Finding<K>>()
-  for key, trail in @trails {
-    invariant findings.all_distinct(finding => finding.key)
-    invariant every finding in findings { not _rest.has(finding.key) }
-    invariant if @is_faithful() {
-      every sighting in @seen {
-        if @is_sampled(sighting.key, sighting.period) and not _rest.has(sighting.key) {
-          findings.any(
-            finding => finding.key == sighting.key
-              and history.does_justice(finding, @seen, sighting.period, window)
-          )
-        }
-      }
-    }
-
-    if @finding(key, trail, window, blinds) is some(finding) { findings.push(finding) }
-  }
-
-  findings
-}
-
-// Returns none if all the key's samples have expired or been forgotten.
-fn Tracker.finding(self, key: K, trail: Trail, window: Periods, blinds: [Blind]) -> Finding<K>? {
-  proved require @periods == window and @trails.get(key) == trail
-
-  claim if result is some(finding) { finding.key == key and finding.guaranteed >= 1 }
-  claim if @has_history and result is some(finding) { history.is_true(finding, @seen, window) }
-
-  claim if @is_faithful() and result is some(finding) {
-    @is_first_sample(key, finding.followed_since)
-  }
-
-  claim if @is_faithful() {
-    every sighting in @seen {
-      if sighting.key == key and @is_sampled(key, sighting.period) {
-        result is some(finding) and history.does_justice(finding, @seen, sighting.period, window)
-      }
-    }
-  }
-
-  evidence = try trail.evidence(window, @forgotten_until.get(key))
-  prove if @has_history {
-    evidence.longest_absence
-      == history.longest_absence(@seen, key, evidence.followed_since, window.last)
-  } by {
-    history.last_absence(@seen, key, evidence.followed_since, trail.last_seen, window.last)
-  }
-
-  Finding {
-    key,
-    guaranteed: evidence.periods,
-    estimated_missed: estimate.missed_periods(evidence, window, blinds),
-    followed_since: evidence.followed_since,
-    last_seen: evidence.last_seen,
-    longest_absence: evidence.longest_absence,
-  }
-}
-
-// The claims above are written in terms of these definitions, which are never compiled.
-
-pub spec fn Tracker.is_over(self, period: Int) -> Bool {
-  @periods is some(window) and period < window.last
-}
-
-pub spec fn Tracker.is_too_far(self, period: Int) -> Bool {
-  @periods is some(window) and @settings.longest_step is some(step) and period > window.last + step
-}
-
-// The window ends with this period, and is as long as was asked, unless it would then start before
-// the first period that the tracker was given.
-pub spec fn Tracker.has_moved_on(self, before: Periods?, period: Int) -> Bool {
-  first = max(before?.first else period, period - @settings.window + 1)
-  @periods is some(window) and window.first == first and window.last == period
-}
-
-// No rate rose, and the live samples from before and the added ones didn't fit in three quarters of
-// the capacity. What's left falls short of that only by samples that tie, and had to go together.
-pub spec fn Tracker.was_lowered_to_fit(
-  self,
-  before: Tracker<K>,
-  window: Periods,
-  added: Int,
-) -> Bool {
-  target = (3 * @settings.capacity).ceil_div(4)
-  live = Area { first: window.first, last: window.last, low: 0, high: priority_count }
-  thinning.count_in(before.trails, live) + added > target
-    and (any priority: Priority {
-      @sample_count + thinning.count_in(before.trails, ties(window, priority)) + added > target
-    })
-    and every period in window.first..=window.last {
-      @sampler.threshold_in(period) <= before.sampler.threshold_in(period)
-    }
-}
-
-// A period's rate only fell if it still lets through its share of the samples that it held, or the
-// next ones tie and would take it past that. So one that held fewer kept its rate.
-spec fn Tracker.spared_shares(self, before: Tracker<K>, window: Periods) -> Bool {
-  every period in window.first..=window.last {
-    threshold = @sampler.threshold_in(period)
-    threshold == before.sampler.threshold_in(period)
-      or thinning.count_in(before.trails, below(period, threshold)) >= @settings.share()
-      or thinning.count_in(before.trails, below(period, threshold + 1)) > @settings.share()
-  }
-}
-
-// Whether the pair's hash is within the rate that a report gives for its period.
-spec fn Tracker.is_chosen(self, key: K, period: Int) -> Bool {
-  priority_of(@hash(key), period) < @sampler.threshold_in(period)
-}
-
-// The key appeared in this period of the window, the pair was chosen, and it hasn't been forgotten.
-spec fn Tracker.is_sampled(self, key: K, period: Int) -> Bool {
-  @periods is some(window)
-    and period >= window.first
-    and @seen.has(Sighting { key, period })
-    and not @forgotten.has(Sighting { key, period })
-    and @is_chosen(key, period)
-}
-
-spec fn Tracker.is_first_sample(self, key: K, period: Int) -> Bool {
-  @is_sampled(key, period) and every sighting in @seen {
-    if sighting.key == key and sighting.period < period { not @is_sampled(key, sighting.period) }
-  }
-}
-
-// The tracker has its whole history, and agrees with it throughout the window: its samples are just
-// the chosen sightings, and it knows which of those were forgotten. This would be a claim of the
-// type, but such a claim can't call the user's hash, which isn't known to return.
-pub spec fn Tracker.is_faithful(self) -> Bool {
-  window = @periods else return @has_history
-  @has_history
-    and @lacks_no_sample(window)
-    and @has_no_stray_sample(window)
-    and @knows_what_it_forgot(window)
-}
-
-spec fn Tracker.lacks_no_sample(self, window: Periods) -> Bool {
-  every sighting in @seen {
-    if sighting.period >= window.first and @is_chosen(sighting.key, sighting.period) {
-      @trails.get(sighting.key) is some(trail)
-        and trail.holds(sighting.period, priority_of(@hash(sighting.key), sighting.period))
-    }
-  }
-}
-
-// The tracker knows of each forgotten sighting that it still holds as a sample.
-spec fn Tracker.knows_what_it_forgot(self, window: Periods) -> Bool {
-  every sighting in @forgotten {
-    if sighting.period >= window.first and @is_chosen(sighting.key, sighting.period) {
-      @forgotten_until.get(sighting.key) is some(until) and sighting.period <= until
-    }
-  }
-}
-
-spec fn Tracker.has_no_stray_sample(self, window: Periods) -> Bool {
-  every key, trail in @trails { @are_chosen(key, trail.samples, window) }
-}
-
-spec fn Tracker.are_chosen(self, key: K, samples: [Sample], window: Periods) -> Bool {
-  every sample in samples {
-    if sample.period >= window.first {
-      sample.priority == priority_of(@hash(key), sample.period) and @is_chosen(key, sample.period)
-    }
-  }
 }
