@@ -69,8 +69,8 @@ pub fn Sampler.was_thinned(self, period: Int) -> Bool {
     or (not @cuts.steps.is_empty() and @cuts.threshold_from(period).0 < @requested)
 }
 
-// The lowest threshold that it still knows of, from this period onward. It knows of expired periods
-// until it's next lowered or narrowed.
+// The lowest threshold from this period onward, even if that has expired. The margins rely on this,
+// so only `lower` and `narrow` may forget an expired period's threshold (see margin.stet).
 pub fn Sampler.lowest_from(self, period: Int) -> Threshold {
   min(@own.from(period).thresholds.min() else priority_count, @cuts.lowest_from(period))
 }
@@ -88,6 +88,7 @@ pub fn Sampler.note_sample(edit self, window: Periods) {
 }
 
 // Holds each period of the window that has had a sample to the sieve's threshold, if that's lower.
+// It may forget expired periods, so `margin.carry_before_making_room` has to come first.
 pub fn Sampler.lower(edit self, window: Periods, sieve: Sieve) {
   proved require @is_up_to(window) and sieve.fits(window)
 
@@ -107,7 +108,8 @@ pub fn Sampler.lower(edit self, window: Periods, sieve: Sieve) {
   @own = PerPeriod { first: window.first, thresholds }
 }
 
-// Forgets the periods before the window, which may have just been shortened.
+// Forgets the periods before the window, which may have just been shortened. So
+// `margin.carry_before_resizing` has to come first.
 pub fn Sampler.narrow(edit self, window: Periods) {
   proved require @is_up_to(window)
 

@@ -24,7 +24,7 @@ import bytes { Bytes }
 import ./cuts { Cuts }
 import ./estimate { Blind }
 import ./history { Sighting, appearances, is_exact, knows_absences, with_sighting }
-import ./margin { Carried, Load, Margins }
+import ./margin { Carried, Load }
 import ./period_rates { Sampler }
 import ./report
 import ./sampling { Priority, priority_count, priority_of }
@@ -50,7 +50,7 @@ pub type Tracker<K: Key + Copy + Owned> {
   sampler: Sampler,
   periods: Periods?,
   trails: Map<K, Trail>,
-  carried: List<Carried> = [],  // The margins that were called for earlier.
+  carried: List<Carried> = [],  // Only margin.stet works with these.
 
   // A key's last sighting before it was forgotten. Its samples up to there only take up room. This
   // isn't in the trails, since larger ones would slow down a tracker that forgets nothing.

@@ -10,32 +10,13 @@ fn Tracker.rates(self, window: Periods) -> (List<Stretch>, Bool) {
 
   spans = @sampler.spans(window)
   (
-    margin.with_margins(spans, @sampler.requested, @margins(window), @carried),
+    margin.with_margins(spans, @sampler, @load(window), @carried),
     spans.any(span => span.threshold < @sampler.requested),
   )
 }
 
-// The margins that the window calls for now.
-fn Tracker.margins(self, window: Periods) -> Margins {
-  lowest = @sampler.lowest_from(@settings.earliest_with(window.first))
-  margin.margins_for(lowest, @sampler.requested, @load())
-}
-
-// The margins that would be lost by making room. The tracker may no longer be crowded, and if it
-// lowers a rate, it forgets its expired cuts. With a share, any lowered rate serves as well as
-// those.
-fn Tracker.lapsing_margins(self, window: Periods, will_lower: Bool) -> Margins {
-  since = @settings.earliest_with(window.first)
-  lowest = if will_lower { @sampler.cuts.lowest_from(since) } else { priority_count }
-  margin.margins_for(lowest, @sampler.requested, @load())
-}
-
-fn Tracker.load(self) -> Load {
-  Load {
-    capacity: @settings.capacity,
-    share: @settings.share(),
-    is_crowded: @sample_count >= @settings.target(),
-  }
+fn Tracker.load(self, window: Periods) -> Load {
+  Load { settings: @settings, window, sample_count: @sample_count }
 }
 
 // One finding for each followed key, in the order in which they were taken in.

@@ -104,9 +104,10 @@ fn Tracker.make_room(edit self, window: Periods) {
 
   target = @settings.target()
   live = thinning.live_picks(@trails, window.first)
-  margin.carry(edit @carried, window, @lapsing_margins(window, live.size > target))
+  will_lower = live.size > target
+  margin.carry_before_making_room(edit @carried, @sampler, @load(window), will_lower)
   var sieve = Sieve { window_start: window.first, common: priority_count }
-  if live.size > target {
+  if will_lower {
     sieve = shares.sieve_to_fit(live, window, @settings.share(), target, @sampler)
     spec before = @sampler
     @sampler.lower(window, sieve)

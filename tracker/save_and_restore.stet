@@ -168,19 +168,13 @@ fn Tracker.resize(edit self, before: Periods, settings: Settings) {
 
   claim @is_changed_from(old self, settings)
 
-  var margins = @margins(before)
-  is_tighter = settings.window < @settings.window or settings.capacity < @settings.capacity
-  if is_tighter and @sampler.lowest_from(before.first) < @sampler.requested {
-    margins = margins.at_least(margin.for_tightening(settings.capacity))
-  }
-
   window = settings.window_until(before.last, before.first)
+  load = @load(before)
+  margin.carry_before_resizing(edit @carried, @sampler, load, Load { ..load, settings, window })
   @settings = settings
   @least_share = proof_only(min(@least_share, settings.share()))
   @periods = window
   @sampler.narrow(window)
-  margin.carry(edit @carried, window, margins)
-  @carried.shrink_to_fit()
   if @sample_count > settings.capacity {
     @make_room(window)
 

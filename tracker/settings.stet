@@ -19,14 +19,14 @@ pub data Settings {
 }
 
 // How many samples a period keeps, however busy the others are.
-fn Settings.share(self) -> Int {
+internal fn Settings.share(self) -> Int {
   claim result >= 0 and 2 * result * @window <= @capacity < 2 * (result + 1) * @window
 
   @capacity / 2 / @window
 }
 
 // How many samples a tracker keeps when it has to lower a rate.
-fn Settings.target(self) -> Int { @capacity - @capacity / 4 }
+internal fn Settings.target(self) -> Int { @capacity - @capacity / 4 }
 
 // The window that ends with this period, and starts no earlier than `start`.
 fn Settings.window_until(self, period: Int, start: Int) -> Periods {
@@ -37,4 +37,4 @@ fn Settings.window_until(self, period: Int, start: Int) -> Periods {
 
 // The earliest period that can have been in a window with this one. A window that would reach back
 // past the smallest Int covers every period so far.
-fn Settings.earliest_with(self, period: Int) -> Int { period.saturating_sub(@window - 1) }
+internal fn Settings.earliest_with(self, period: Int) -> Int { period.saturating_sub(@window - 1) }
