@@ -49,12 +49,17 @@ fn Tracker.record(edit self, key: K, window: Periods) -> Bool {
     history.trails_stay_right(@trails, before, key, period)
   }
 
-  threshold = @sampler.current_threshold(period)
-  if edit @trails.get(key) is some(trail) {
-    if trail.last_seen == period { return false }
-    priority = priority_of(@hash(key), period)
+  position = @trails.position(key)
+  if position is some(at) and @trails.value_at(at).last_seen == period { return false }
+
+  // A key with no trail may be a repeat too, but it's turned away again, since the threshold never
+  // rises within a period.
+  priority = priority_of(@hash(key), period)
+  is_sampled = priority < @sampler.current_threshold(period)
+  if position is some(at) {
+    edit trail = @trails.value_at(at)
     spec earlier = trail
-    trail.add(period, if priority < threshold { priority } else { none })
+    trail.add(period, if is_sampled { priority } else { none })
     prove if (old self).has_history {
       is_exact(trail, key, with_sighting(before, key, period))
         and knows_absences(trail, key, with_sighting(before, key, period))
@@ -65,17 +70,12 @@ fn Tracker.record(edit self, key: K, window: Periods) -> Bool {
     prove if (old self).has_no_stray_sample(window) {
       (old self).are_chosen(key, trail.samples, window)
     }
-
-    if priority >= threshold { return false }
-    @taken = proof_only(@taken + [Pick { period, priority }])
-  } else {
-    // A repeat is turned away here too, since the threshold never rises within a period.
-    priority = priority_of(@hash(key), period)
-    if priority >= threshold { return false }
+  } else if is_sampled {
     @trails[key] = Trail.new(period, priority)
-    @taken = proof_only(@taken + [Pick { period, priority }])
   }
 
+  if not is_sampled { return false }
+  @taken = proof_only(@taken + [Pick { period, priority }])
   @sampler.note_sample(window)
   @sample_count += 1
   true
