@@ -1,5 +1,5 @@
 // This file is only here for the proofs. A generic function is only proved for the types that the
-// package gives it, so this makes every public call with both kinds of key that the README names.
+// package gives it, so this makes every public call with both kinds of key that README.md names.
 import xxh
 import ./quiet { Report, Settings, Tracker }
 

@@ -1,5 +1,5 @@
-// Measures how low the chance of detection runs, for README.md's table. It's given a capacity, and
-// takes several minutes, or 40 for the default.
+// Measures how low the chance of detection runs, for the table in docs/reference.md. It's given a
+// capacity, and takes several minutes, or 40 for the default.
 import quiet { Settings, Tracker }
 import /test/helpers/detection { Means, Watched, measure }
 import /test/helpers/hashes { own_number }

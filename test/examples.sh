@@ -1,5 +1,5 @@
 #!/bin/sh
-# Releases the README's short examples as a user would, and checks what they print.
+# Releases the three short examples as a user would, and checks what they print.
 set -eu
 . test/helpers/program.sh
 

@@ -1,5 +1,5 @@
 #!/bin/sh
-# Releases the README's nightly job as a user would, and runs it for a few nights.
+# Releases the nightly job in docs/examples.md as a user would, and runs it for a few nights.
 set -eu
 . test/helpers/program.sh
 

@@ -8,10 +8,10 @@ expect() {
   [ "$1" = "$2" ] || { printf 'expected: %s\nbut got: %s\n' "$2" "$1"; exit 1; }
 }
 
-# Prints the README's example with this number, counting from 1.
+# Prints the example with this number, counting from README.md's and on through docs/examples.md.
 example() {
   awk -v wanted="$1" '/^```/ { inside = /^```stet/ && ++seen == wanted; next } inside' \
-    "$package/README.md"
+    "$package/README.md" "$package/docs/examples.md"
 }
 
 # Makes standard input the main file of NAME.project. A second argument is added to its limits.
